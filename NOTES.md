@@ -1,0 +1,15 @@
+# Notes
+
+## Open questions
+- **Is a test for equality a "comparison"?** SPEC.md says that comparison needs reconstruction. I took that to mean order (`<`, `<=`). Two numbers in range are equal exactly when their remainders are, so the lanes test that by themselves.
+- **When does the machine trap?** I chose the instruction whose result gets a bound beyond the range, even if that result would never have been printed. The trap then names the cause, and no register ever holds a wrapped number.
+- **Where do the cycles of loops and addresses go?** SPEC.md has only two kinds of cycle, so they count as cheap lane work.
+
+## Rules that must always hold
+1. Every number that's printed is the true integer. If it might not be, the machine traps first.
+2. A register's bound is never smaller than the number that it holds.
+3. The machine only traps for range when a bound really is beyond what the moduli can represent.
+4. Once I've paid to reconstruct a register, I don't pay again until it changes.
+5. Adding, subtracting and multiplying never cost a reconstruction.
+6. Moduli that share a factor are refused before anything runs, and coprime ones are accepted.
+7. Damaged program bytes are refused before anything runs, and no program crashes the emulator.
