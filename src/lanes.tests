@@ -1,0 +1,41 @@
+import arrays
+
+type Modulus = u32 where it >= 2
+
+// Checks each operation against the processor's own division.
+fn check_lanes(moduli: Block, words: Block, other_words: Block) {
+  group = Group(moduli)
+  var a = words, b = other_words
+  for lane, modulus in moduli {
+    a[lane] %= modulus
+    b[lane] %= modulus
+  }
+
+  sum = group.add(a, b)
+  difference = group.subtract(a, b)
+  product = group.multiply(words, b)
+  for lane, modulus in moduli {
+    expect sum[lane] == (Int(a[lane]) + b[lane]) % modulus
+    expect difference[lane] == (Int(a[lane]) - b[lane]).floor_mod(modulus)
+    expect product[lane] == u64(words[lane]) * u64(b[lane]) % modulus
+  }
+}
+
+test "each lane agrees with plain division" (moduli: [Modulus; 8], a: Block, b: Block) {
+  check_lanes(arrays.map(moduli, modulus => u32(modulus)), a, b)
+}
+
+test "the extreme moduli and remainders" {
+  moduli: Block = [2, 3, 65_536, 65_537, 1 << 31, (1 << 31) + 1, 4_294_967_291, 4_294_967_295]
+  edges: [Block; 5] = [
+    [0; 8],
+    [1; 8],
+    [u32.max_value(); 8],
+    arrays.map(moduli, modulus => modulus / 2),
+    arrays.map(moduli, modulus => modulus - 1),
+  ]
+
+  for a in edges {
+    for b in edges { check_lanes(moduli, a, b) }
+  }
+}
