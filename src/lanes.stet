@@ -9,20 +9,27 @@ pub const group_size = 8
 // One number's remainders in a group of lanes.
 pub type Block = [u32; group_size]
 
-// The moduli of a group of lanes. Each has its reciprocal, (2^64 - 1) / modulus, in two halves.
-pub type Group { pub readonly moduli: Block, reciprocals_high: Block, reciprocals_low: Block }
+pub type Group {
+  pub readonly moduli: Block,
+  // The two halves of (2^64 - 1) / modulus.
+  reciprocals_high: Block,
+  reciprocals_low: Block,
+  // The remainders of 2^32.
+  word_base: Block,
+}
 
 pub fn Group.new(moduli: Block) -> Group {
   require moduli.all(modulus => modulus >= 2)
 
-  var high = [u32(0); group_size], low = [u32(0); group_size]
+  var high = [u32(0); group_size], low = [u32(0); group_size], word_base = [u32(0); group_size]
   for lane, modulus in moduli {
     reciprocal = u64.max_value() / u64(modulus)
     high[lane] = u32(reciprocal >> 32)
     low[lane] = u32.wrap(reciprocal)
+    word_base[lane] = u32((1 << 32) % Int(modulus))
   }
 
-  Group { moduli, reciprocals_high: high, reciprocals_low: low }
+  Group { moduli, reciprocals_high: high, reciprocals_low: low, word_base }
 }
 
 pub inline fn Group.add(self, a: Block, b: Block) -> Block {
@@ -47,6 +54,11 @@ pub inline fn Group.multiply(self, a: Block, b: Block) -> Block {
   product
 }
 
+// Returns the remainders of a * 2^32 + word.
+pub inline fn Group.append_word(self, a: Block, word: u32) -> Block {
+  @add(@multiply(a, @word_base), @multiply([word; group_size], [1; group_size]))
+}
+
 pub inline fn Group.multiply_in(self, lane: Int, a: u32, b: u32) -> u32 {
   require 0 <= lane < group_size
 
@@ -59,7 +71,7 @@ inline fn add_mod(a: u32, b: u32, modulus: u32) -> u32 {
   subtract_mod(a, modulus -% b, modulus)
 }
 
-pub inline fn subtract_mod(a: u32, b: u32, modulus: u32) -> u32 {
+inline fn subtract_mod(a: u32, b: u32, modulus: u32) -> u32 {
   tested claim if a < modulus and b <= modulus { result == (a + modulus - b) % modulus }
 
   if a >= b { a -% b } else { a -% b +% modulus }

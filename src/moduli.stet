@@ -1,4 +1,6 @@
 // The machine's moduli, one for each lane, and the range of numbers that they can represent.
+part conversion
+
 import big
 import ./bound { Bound }
 import ./lanes { Block, Group, group_size }
