@@ -1,0 +1,157 @@
+// Runs a program, and counts its cycles.
+import big
+import ./bank { Bank, OutOfRange, Slot, zero_slot }
+import ./bound { Bound }
+import ./moduli { Moduli }
+import ./program { Program, Register, register_count }
+
+pub const cell_count = 1 << 20
+
+// Why the machine stopped at an instruction that it couldn't carry out.
+pub type Trap =
+  | out_of_range(bound: Bound, limit: Bound)
+  | division_by_zero
+  | bad_address(i32)
+  | index_overflow
+  | no_more_input
+
+pub Trap is Shown {
+  fn text(self) -> Text {
+    match self {
+      :out_of_range(bound, limit) =>
+        "the result might wrap around: its bound is {bound}, and the range ends at {limit}"
+      :division_by_zero => "division by zero"
+      :bad_address(address) => "the address {address} isn't from 0 to {cell_count - 1}"
+      :index_overflow => "the result doesn't fit in an index register"
+      :no_more_input => "the input has no more numbers"
+    }
+  }
+}
+
+// Why `run` returned.
+pub type Pause = halted | printed(big.Integer) | wants_input | out_of_steps
+
+pub type Machine {
+  pub readonly program: Program,
+  pub readonly bank: Bank,
+  pub readonly indexes: [i32; register_count] = [0; register_count],
+  // The instruction that's next, or the one that trapped.
+  pub readonly at: Size = 0,
+  pub readonly lane_cycles: Int = 0,
+  constant_slots: List<Slot>,
+  // A cell only gets a slot of its own when it's first stored to.
+  cell_slots: List<Slot> = [],
+}
+
+pub fn Machine.new(take program: Program, take moduli: Moduli) -> Machine {
+  var bank = Bank(moduli), constant_slots = List<Slot>()
+  for constant in program.constants { constant_slots.push(bank.allocate(constant)) }
+  Machine { program, bank, constant_slots }
+}
+
+// With k lanes, Garner's algorithm takes k(k-1)/2 steps to find a number's mixed-radix digits, and
+// k(k+1)/2 to turn those into binary. Each step takes a cycle.
+pub fn Machine.reconstruction_cycles(self) -> Int { @bank.reconstructions * @lane_count().pow(2) }
+
+// Runs until the program halts, prints or wants input, or for `max_steps` instructions.
+pub fn Machine.run(edit self, max_steps: Size) -> Pause fails Trap {
+  @run_steps(max_steps) catch OutOfRange(excess) { fail @range_trap(excess) }
+}
+
+// Completes the `input` instruction at which `run` paused. Pass none if the input has ended.
+pub fn Machine.give_input(edit self, number: big.Integer?) fails Trap {
+  instruction = @program.instructions[@at]
+  if instruction.op is not :input { panic("the machine isn't waiting for input") }
+  @assign(instruction.registers[0], number else fail Trap.no_more_input) catch OutOfRange(excess) {
+    fail @range_trap(excess)
+  }
+
+  @complete(@at + 1)
+}
+
+simd fn Machine.run_steps(edit self, max_steps: Size) -> Pause {
+  for _ in 0..max_steps {
+    instruction = @program.instructions.get(@at) else return :halted
+    [a, b, c] = instruction.registers
+    immediate = instruction.immediate
+    var next = @at + 1
+    match instruction.op {
+      :halt => next = @program.instructions.size
+      :set => @bank.move(a, @constant_slots[immediate])
+      :mov => @bank.move(a, b)
+      :add => @bank.add(a, b, c)
+      :sub => @bank.subtract(a, b, c)
+      :mul => @bank.multiply(a, b, c)
+      :neg => @bank.subtract(a, zero_slot, b)
+      :load => @bank.move(a, @slot_to_load(@indexes[b]))
+      :store => {
+        slot = @slot_to_store(@indexes[b])
+        @bank.move(slot, a)
+      }
+      :input => return :wants_input
+      :jmp => next = immediate
+      :jeq => if @bank.is_equal(a, b) { next = immediate }
+      :jne => if not @bank.is_equal(a, b) { next = immediate }
+      :print => {
+        number = @bank.whole_number(a)
+        @complete(next)
+        return :printed(number)
+      }
+      :jlt => if @bank.compare(a, b) < 0 { next = immediate }
+      :jle => if @bank.compare(a, b) <= 0 { next = immediate }
+      :div => @assign(a, @divide(b, c).quotient)
+      :mod => @assign(a, @divide(b, c).remainder)
+      :tighten => @bank.reconstruct(a)
+      :xget => @indexes[a] = to_index(@bank.whole_number(b).to_int() else fail Trap.index_overflow)
+      :xset => @indexes[a] = i32(immediate)
+      :xadd => @indexes[a] = to_index(Int(@indexes[b]) + @indexes[c])
+      :xaddi => @indexes[a] = to_index(@indexes[b] + immediate)
+      :xmul => @indexes[a] = to_index(Int(@indexes[b]) * @indexes[c])
+      :xjlt => if @indexes[a] < @indexes[b] { next = immediate }
+    }
+
+    @complete(next)
+  }
+
+  :out_of_steps
+}
+
+// Each instruction that completes takes a lane cycle.
+inline fn Machine.complete(edit self, next: Size) {
+  @at = next
+  @lane_cycles += 1
+}
+
+// A whole number is fed into the lanes a word at a time, so it takes one cycle for each lane. The
+// first of those is the instruction's own.
+fn Machine.assign(edit self, to: Register, number: big.Integer) {
+  @bank.assign(to, number)
+  @lane_cycles += @lane_count() - 1
+}
+
+fn Machine.divide(edit self, a: Register, b: Register) -> big.Division {
+  @bank.divide(a, b) else fail Trap.division_by_zero
+}
+
+// A cell holds 0 until it's stored to.
+inline fn Machine.slot_to_load(self, address: i32) -> Slot {
+  if not 0 <= address < cell_count { fail Trap.bad_address(address) }
+  if address < @cell_slots.size { @cell_slots[address] } else { zero_slot }
+}
+
+inline fn Machine.slot_to_store(edit self, address: i32) -> Slot {
+  if @slot_to_load(address) == zero_slot {
+    @cell_slots.grow_to(address + 1, zero_slot)
+    @cell_slots[address] = @bank.allocate(big.Integer.from_int(0))
+  }
+
+  @cell_slots[address]
+}
+
+fn Machine.range_trap(self, excess: OutOfRange) -> Trap {
+  :out_of_range(excess.bound, @bank.moduli.limit())
+}
+
+fn Machine.lane_count(self) -> Size { @bank.moduli.values.size }
+
+inline fn to_index(n: Int) -> i32 { i32.of(n) else fail Trap.index_overflow }
