@@ -51,7 +51,11 @@ pub fn Machine.new(take program: Program, take moduli: Moduli) -> Machine {
 
 // With k lanes, Garner's algorithm takes k(k-1)/2 steps to find a number's mixed-radix digits, and
 // k(k+1)/2 to turn those into binary. Each step takes a cycle.
-pub fn Machine.reconstruction_cycles(self) -> Int { @bank.reconstructions * @lane_count().pow(2) }
+pub fn Machine.cycles_per_reconstruction(self) -> Int { @lane_count() * @lane_count() }
+
+pub fn Machine.reconstruction_cycles(self) -> Int {
+  @bank.reconstructions * @cycles_per_reconstruction()
+}
 
 // Runs until the program halts, prints or wants input, or for `max_steps` instructions.
 pub fn Machine.run(edit self, max_steps: Size) -> Pause fails Trap {
