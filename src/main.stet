@@ -1,5 +1,5 @@
 // rap asm SOURCE -o PROGRAM
-// rap run PROGRAM --moduli 3,5,7
+// rap run PROGRAM [--moduli 3,5,7 | --lanes N]
 //
 // The numbers that a program prints go to standard output, and all else to standard error.
 import cli
@@ -9,9 +9,11 @@ import ./assembler
 import ./input { Input }
 import ./machine { Machine, Trap }
 import ./moduli { Moduli, Modulus }
+import ./primes
 import ./program { Program }
 import ./report
 
+const default_lanes = 8
 const exit_trapped: u8 = 1
 const exit_refused: u8 = 2
 
@@ -21,15 +23,18 @@ type Command =
   | asm(source: cli.File, AsmOptions)   // turn assembly text into program bytes
 
 data RunOptions {
-  moduli: Text,  // coprime moduli, such as 7,8,9
-}
+  moduli: Text?,      // coprime moduli, such as 7,8,9
+  lanes: LaneCount?,  // use the N largest primes below 2^32 as the moduli (8 by default)
+} where moduli is none or lanes is none, "give --moduli or --lanes, but not both"
+
+type LaneCount = Int where 1 <= it <= 65_536
 
 data AsmOptions {
   out: cli.File,  // where to write the program
 }
 
 Command is cli.Cli
-RunOptions is cli.Cli { moduli as "-m --moduli LIST" }
+RunOptions is cli.Cli { moduli as "-m --moduli LIST", lanes as "-n --lanes N" }
 AsmOptions is cli.Cli { out as "-o --out PROGRAM" }
 
 type Refusal = bad_modulus(Text) | output_is_source
@@ -64,7 +69,11 @@ fn assemble_file(source: cli.File, out: cli.File) {
 }
 
 fn load(file: cli.File, options: RunOptions) -> Machine {
-  moduli = Moduli(parse_moduli(options.moduli))
+  moduli = Moduli(match options.moduli {
+    some(list) => parse_moduli(list)
+    none => primes.largest(options.lanes else default_lanes)
+  })
+
   Machine(Program.decode(io.reader(file.path()).read_all()), moduli)
 }
 

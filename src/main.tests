@@ -70,3 +70,14 @@ test "input that isn't an integer stops the run" with scenarios {
     expect ran.stderr.starts_with("rap: line 2 of the input has something that isn't an integer\n")
   })
 }
+
+test "more lanes hold larger numbers, and there are eight by default" with scenarios {
+  with_program(square, () => {
+    input = "-1{"0".repeat(40)}"
+    expect run_command("run p", input: input).stderr
+      .contains("is 2^265.75, and the range ends at 2^255.00")
+    expect run_command("run p --lanes 9", input: input).stdout == "1{"0".repeat(80)}\n".repeat(2)
+    expect run_command("run p --lanes 0").exit_code == 2
+    expect run_command("run p --lanes 2 --moduli 3,5").stderr.contains("not both")
+  })
+}
