@@ -1,5 +1,5 @@
 // rap asm SOURCE -o PROGRAM
-// rap run PROGRAM [--moduli 3,5,7 | --lanes N]
+// rap run PROGRAM [--moduli 3,5,7 | --lanes N] [--trace]
 //
 // The numbers that a program prints go to standard output, and all else to standard error.
 import cli
@@ -25,6 +25,7 @@ type Command =
 data RunOptions {
   moduli: Text?,      // coprime moduli, such as 7,8,9
   lanes: LaneCount?,  // use the N largest primes below 2^32 as the moduli (8 by default)
+  trace: Bool,        // show the remainders and the bound after each instruction
 } where moduli is none or lanes is none, "give --moduli or --lanes, but not both"
 
 type LaneCount = Int where 1 <= it <= 65_536
@@ -34,7 +35,11 @@ data AsmOptions {
 }
 
 Command is cli.Cli
-RunOptions is cli.Cli { moduli as "-m --moduli LIST", lanes as "-n --lanes N" }
+
+RunOptions is cli.Cli {
+  moduli as "-m --moduli LIST", lanes as "-n --lanes N", trace as "-t --trace"
+}
+
 AsmOptions is cli.Cli { out as "-o --out PROGRAM" }
 
 type Refusal = bad_modulus(Text) | output_is_source
@@ -53,7 +58,7 @@ fn main() -> u8 {
   match command {
     :run(file, options) => {
       var machine = load(file, options) catch e { return complain(exit_refused, "{e}") }
-      run(edit machine)
+      run(edit machine, options.trace)
     }
     :asm(source, options) => {
       assemble_file(source, options.out) catch e { return complain(exit_refused, "{e}") }
@@ -84,9 +89,9 @@ fn parse_moduli(list: Str) -> List<Modulus> {
 fn parse_modulus(word: Str) -> Modulus? { Modulus.of(try word.to_int()) }
 
 // Reports the cycles however the run ends, and returns the exit code.
-fn run(edit machine: Machine) -> u8 {
+fn run(edit machine: Machine, is_traced: Bool) -> u8 {
   var exit_code: u8 = 0
-  run_to_end(edit machine) catch e {
+  run_to_end(edit machine, is_traced) catch e {
     exit_code = match e {
       Trap(trap) => {
         instruction = machine.program.describe(machine.at)
@@ -100,14 +105,19 @@ fn run(edit machine: Machine) -> u8 {
   exit_code
 }
 
-fn run_to_end(edit machine: Machine) {
+fn run_to_end(edit machine: Machine, is_traced: Bool) {
   var numbers = Input(io.stdin())
   loop {
-    match machine.run(1 << 20) {
+    (at, charged) = (machine.at, machine.reconstruction_cycles())
+    match machine.run(if is_traced { 1 } else { 1 << 20 }) {
       :halted => return
       :printed(number) => Console.print("{number}")
       :wants_input => machine.give_input(numbers.next_integer())
       :out_of_steps => {}
+    }
+
+    if is_traced {
+      io.print_error(report.trace_line(machine, at, machine.reconstruction_cycles() - charged))
     }
   }
 }

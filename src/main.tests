@@ -81,3 +81,20 @@ test "more lanes hold larger numbers, and there are eight by default" with scena
     expect run_command("run p --lanes 2 --moduli 3,5").stderr.contains("not both")
   })
 }
+
+test "a trace shows each instruction's remainders, bound and charge" with scenarios {
+  with_program("{square}xget x1, r1\nhalt", () => {
+    trace = [
+      "   0  input r1            r1 = [2, 3, 0] within 7",
+      "   1  mul r2, r1, r1      r2 = [1, 4, 0] within 49",
+      "   2  print r2            r2 = [1, 4, 0] within 49  +9 to reconstruct",
+      "   3  print r2            r2 = [1, 4, 0] within 49",
+      "   4  xget x1, r1         x1 = -7  +9 to reconstruct",
+      "   5  halt",
+    ]
+
+    plain = run_command("run p -m 3,5,7", input: "-7")
+    expect run_command("run p -m 3,5,7 --trace", input: "-7")
+      == CommandResult { stdout: "49\n49\n", stderr: "{trace.join("\n")}\n{plain.stderr}" }
+  })
+}

@@ -18,3 +18,18 @@ fn cycles(count: Int, total: Int, width: Size) -> Text {
   percent = if total == 0 { 0.0 } else { 100.0 * F64(count) / F64(total) }
   "{count.with_commas().pad_start(width)} cycles {percent.to_fixed(1).pad_start(5)}%"
 }
+
+// Describes the instruction at `at`, which has just run, and the register that it names first.
+pub fn trace_line(machine: Machine, at: Size, reconstruction_cycles: Int) -> Text {
+  instruction = machine.program.instructions[at]
+  first = instruction.registers[0]
+  state = match instruction.op.operands.first() {
+    some(:number) =>
+      "r{first} = {machine.bank.remainders(first)} within {machine.bank.bounds[first]}"
+    some(:index) => "x{first} = {machine.indexes[first]}"
+    else => ""
+  }
+
+  charge = if reconstruction_cycles > 0 { "  +{reconstruction_cycles} to reconstruct" } else { "" }
+  "{"{at}".pad_start(4)}  {machine.program.describe(at).pad_end(18)}  {state}{charge}".trim_end()
+}
