@@ -6,6 +6,9 @@
 
 pub const group_size = 8
 
+// With a spare bit in each lane, nothing has to be widened to 64 bits to be reduced.
+pub const max_modulus = (1 << 31) - 1
+
 // One number's remainders in a group of lanes.
 pub type Block = [u32; group_size]
 
@@ -19,7 +22,7 @@ pub type Group {
 }
 
 pub fn Group.new(moduli: Block) -> Group {
-  require moduli.all(modulus => modulus >= 2)
+  require moduli.all(modulus => 2 <= modulus <= max_modulus)
 
   var high = [u32(0); group_size], low = [u32(0); group_size], word_base = [u32(0); group_size]
   for lane, modulus in moduli {
@@ -47,7 +50,7 @@ pub inline fn Group.subtract(self, a: Block, b: Block) -> Block {
   difference
 }
 
-// Only `b` has to hold remainders. `a` can hold any words.
+// Only `b` has to hold remainders. `a` can hold anything up to `max_modulus`.
 pub inline fn Group.multiply(self, a: Block, b: Block) -> Block {
   var product = [u32(0); group_size]
   for lane in 0..group_size { product[lane] = @multiply_in(lane, a[lane], b[lane]) }
@@ -56,7 +59,12 @@ pub inline fn Group.multiply(self, a: Block, b: Block) -> Block {
 
 // Returns the remainders of a * 2^32 + word.
 pub inline fn Group.append_word(self, a: Block, word: u32) -> Block {
-  @add(@multiply(a, @word_base), @multiply([word; group_size], [1; group_size]))
+  var reduced = [u32(0); group_size]
+  for lane in 0..group_size {
+    reduced[lane] = word_mod(word, @moduli[lane], @reciprocals_high[lane])
+  }
+
+  @add(@multiply(a, @word_base), reduced)
 }
 
 pub inline fn Group.multiply_in(self, lane: Int, a: u32, b: u32) -> u32 {
@@ -66,31 +74,44 @@ pub inline fn Group.multiply_in(self, lane: Int, a: u32, b: u32) -> u32 {
 }
 
 inline fn add_mod(a: u32, b: u32, modulus: u32) -> u32 {
-  tested claim if a < modulus and b < modulus { result == (a + b) % modulus }
+  tested claim if modulus <= max_modulus and a < modulus and b < modulus {
+    result == (a + b) % modulus
+  }
 
-  subtract_mod(a, modulus -% b, modulus)
+  reduce_once(a +% b, modulus)
 }
 
 inline fn subtract_mod(a: u32, b: u32, modulus: u32) -> u32 {
-  tested claim if a < modulus and b <= modulus { result == (a + modulus - b) % modulus }
+  tested claim if modulus <= max_modulus and a < modulus and b < modulus {
+    result == (a + modulus - b) % modulus
+  }
 
-  if a >= b { a -% b } else { a -% b +% modulus }
+  reduce_once(a +% modulus -% b, modulus)
 }
 
-// This is Barrett's reduction. Its estimate of the quotient is short by at most 2.
+// This is Barrett's reduction. Its estimate of the quotient is short by at most 1.
 inline fn multiply_mod(a: u32, b: u32, modulus: u32, high: u32, low: u32) -> u32 {
-  tested claim if b < modulus and high * (1 << 32) + low == u64.max_value() / modulus {
+  tested claim if is_reciprocal(modulus, high, low) and a <= max_modulus and b < modulus {
     result == a * b % modulus
   }
 
   fraction = b *% high +% upper_product(b, low)  // This is about 2^32 * b / modulus.
-  quotient = upper_product(a, fraction)
-  excess = u64(a) * u64(b) -% u64(quotient) * u64(modulus)
-  u32.wrap(reduce_once(reduce_once(excess, modulus), modulus))
+  reduce_once(a *% b -% upper_product(a, fraction) *% modulus, modulus)
+}
+
+inline fn word_mod(word: u32, modulus: u32, high: u32) -> u32 {
+  tested claim if 2 <= modulus <= max_modulus and high == u32.max_value() / modulus {
+    result == word % modulus
+  }
+
+  reduce_once(word -% upper_product(word, high) *% modulus, modulus)
+}
+
+spec fn is_reciprocal(modulus: u32, high: u32, low: u32) -> Bool {
+  2 <= modulus <= max_modulus and high * (1 << 32) + low == ((1 << 64) - 1) / modulus
 }
 
 inline fn upper_product(a: u32, b: u32) -> u32 { u32((u64(a) * u64(b)) >> 32) }
 
-inline fn reduce_once(n: u64, modulus: u32) -> u64 {
-  if n >= modulus { n - modulus } else { n }
-}
+// If n is below the modulus, the subtraction wraps to something larger, so n is kept.
+inline fn reduce_once(n: u32, modulus: u32) -> u32 { min(n, n -% modulus) }

@@ -1,6 +1,6 @@
 import arrays
 
-type Modulus = u32 where it >= 2
+type Modulus = u32 where 2 <= it <= max_modulus
 
 // Checks each operation against the processor's own division.
 fn check_lanes(moduli: Block, words: Block, other_words: Block) {
@@ -13,11 +13,15 @@ fn check_lanes(moduli: Block, words: Block, other_words: Block) {
 
   sum = group.add(a, b)
   difference = group.subtract(a, b)
-  product = group.multiply(words, b)
+  factors = arrays.map(words, word => word >> 1)
+  product = group.multiply(factors, b)
+  appended = group.append_word(a, other_words[0])
   for lane, modulus in moduli {
     expect sum[lane] == (Int(a[lane]) + b[lane]) % modulus
     expect difference[lane] == (Int(a[lane]) - b[lane]).floor_mod(modulus)
-    expect product[lane] == u64(words[lane]) * u64(b[lane]) % modulus
+    expect product[lane] == u64(factors[lane]) * u64(b[lane]) % modulus
+    expect appended[lane] == ((u64(a[lane]) << 32) + other_words[0]) % modulus
+    expect group.multiply(a, b)[lane] == u64(a[lane]) * u64(b[lane]) % modulus
   }
 }
 
@@ -26,7 +30,7 @@ test "each lane agrees with plain division" (moduli: [Modulus; 8], a: Block, b: 
 }
 
 test "the extreme moduli and remainders" {
-  moduli: Block = [2, 3, 65_536, 65_537, 1 << 31, (1 << 31) + 1, 4_294_967_291, 4_294_967_295]
+  moduli: Block = [2, 3, 65_536, 65_537, 1 << 30, (1 << 30) + 1, max_modulus - 1, max_modulus]
   edges: [Block; 5] = [
     [0; 8],
     [1; 8],

@@ -7,6 +7,7 @@ import io
 import system
 import ./assembler
 import ./input { Input }
+import ./lanes { max_modulus }
 import ./machine { Machine, Trap }
 import ./moduli { Moduli, Modulus }
 import ./primes
@@ -24,7 +25,7 @@ type Command =
 
 data RunOptions {
   moduli: Text?,      // coprime moduli, such as 7,8,9
-  lanes: LaneCount?,  // use the N largest primes below 2^32 as the moduli (8 by default)
+  lanes: LaneCount?,  // use the N largest primes below 2^31 as the moduli (8 by default)
   trace: Bool,        // show the remainders and the bound after each instruction
 } where moduli is none or lanes is none, "give --moduli or --lanes, but not both"
 
@@ -47,7 +48,7 @@ type Refusal = bad_modulus(Text) | output_is_source
 Refusal is Shown {
   fn text(self) -> Text {
     match self {
-      :bad_modulus(word) => "a modulus is an integer from 2 to 4294967295, and '{word}' isn't"
+      :bad_modulus(word) => "a modulus is an integer from 2 to {max_modulus}, and '{word}' isn't"
       :output_is_source => "the program would overwrite its source"
     }
   }

@@ -44,9 +44,9 @@ test "a trap prints no wrapped number, and exits with 1" with scenarios {
 test "bad moduli are refused before the run" with scenarios {
   with_program("print r0", () => {
     expect run_command("run p -m 4,9,10") == refusal("the moduli 4 and 10 share the factor 2")
-    for word in ["1", "0", "-3", "4294967296", "five", ""] {
+    for word in ["1", "0", "-3", "2147483648", "five", ""] {
       expect run_command("run p -m 7,{word}")
-        == refusal("a modulus is an integer from 2 to 4294967295, and '{word}' isn't")
+        == refusal("a modulus is an integer from 2 to 2147483647, and '{word}' isn't")
     }
   })
 }
@@ -75,7 +75,7 @@ test "more lanes hold larger numbers, and there are eight by default" with scena
   with_program(square, () => {
     input = "-1{"0".repeat(40)}"
     expect run_command("run p", input: input).stderr
-      .contains("is 2^265.75, and the range ends at 2^255.00")
+      .contains("is 2^265.75, and the range ends at 2^247.00")
     expect run_command("run p --lanes 9", input: input).stdout == "1{"0".repeat(80)}\n".repeat(2)
     expect run_command("run p --lanes 0").exit_code == 2
     expect run_command("run p --lanes 2 --moduli 3,5").stderr.contains("not both")

@@ -28,8 +28,8 @@ type Step =
 table Hardware | moduli: [Modulus] {
   tiny         | [3, 5, 7]
   even         | [255, 256, 257]
-  wide         | [4_294_967_295, 2_147_483_648, 4_294_967_291]
-  many         | [7, 4_294_967_291, 9, 65_537, 2, 11, 4_294_967_279, 13, 2_147_483_647, 25, 4_294_967_231]
+  wide         | [2_147_483_645, 2_147_483_646, 2_147_483_647]
+  many         | [7, 2_147_483_629, 9, 65_537, 2, 11, 2_147_483_587, 13, 2_147_483_647, 25, 2_147_483_579]
 }
 
 // Index register n holds n. A jump that's taken skips a print.

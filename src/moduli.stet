@@ -3,10 +3,9 @@ part conversion
 
 import big
 import ./bound { Bound }
-import ./lanes { Block, Group, group_size }
+import ./lanes { Block, Group, group_size, max_modulus }
 
-// A lane is 32 bits wide.
-pub type Modulus = Int where 2 <= it <= 0xffff_ffff
+pub type Modulus = Int where 2 <= it <= max_modulus
 
 pub data SharedFactor { first: Modulus, second: Modulus, factor: Int }
 

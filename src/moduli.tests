@@ -9,7 +9,7 @@ fn share_a_factor(a: Int, b: Int) -> Bool {
 test "a refusal names the two moduli and their factor" {
   expect Moduli([6, 35, 11, 21]) fails SharedFactor { first: 6, second: 21, factor: 3 }
   expect Moduli([7, 7]) fails SharedFactor { first: 7, second: 7, factor: 7 }
-  expect Moduli([65_537, 2, 4_294_967_295]) fails SharedFactor { factor: 65_537, .. }
+  expect Moduli([65_537, 2, 65_537 * 32_767]) fails SharedFactor { factor: 65_537, .. }
 }
 
 test "moduli are refused exactly when two share a factor" (first: Small, rest: List<Small>) {
@@ -67,10 +67,11 @@ test "every number in a small range comes back" {
 
 test "numbers of every size come back, under any moduli" (candidates: [u32; 20], seed: Int) {
   set_time_limit(120s)
-  var values: List<Modulus> = [4_294_967_291]
+  var values: List<Modulus> = [max_modulus]
   for candidate in candidates {
     // Small candidates are the likeliest, so every other one counts down from the top.
-    modulus = Modulus.of(if values.size % 2 == 0 { ~candidate } else { candidate }) else continue
+    modulus =
+      Modulus.of(if values.size % 2 == 0 { ~candidate >> 1 } else { candidate >> 1 }) else continue
     if values.all(earlier => earlier.gcd(modulus) == 1) { values.push(modulus) }
   }
 

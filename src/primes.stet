@@ -1,9 +1,10 @@
 // Chooses moduli for a user who only says how many lanes there are.
+import ./lanes { max_modulus }
 import ./moduli { Modulus }
 
 // Returns the largest primes that fit in a lane, the largest first.
 pub fn largest(count: Size) -> List<Modulus> {
-  var primes = List<Modulus>(), candidate = u32.max_value()
+  var primes = List<Modulus>(), candidate: u32 = max_modulus
   while primes.size < count {
     if is_prime(candidate) { primes.push(candidate) }
     candidate -= 2
@@ -41,7 +42,7 @@ fn power_mod(base: u64, exponent: u64, n: u64) -> u64 {
   power
 }
 
-expect largest(4) == [(1 << 32) - 5, (1 << 32) - 17, (1 << 32) - 65, (1 << 32) - 99]
+expect largest(4) == [(1 << 31) - 1, (1 << 31) - 19, (1 << 31) - 61, (1 << 31) - 69]
 
 // This is 151 * 751 * 28351, which passes for the bases 2 and 7.
 expect not is_prime(3_215_031_751)

@@ -51,18 +51,18 @@ random.seed(1)
 for name in ["factorial", "bird", "bareiss"]:
     subprocess.run([PROGRAM, "asm", EXAMPLES / f"{name}.rasm", "-o", name], check=True)
 
-# Eight lanes reach 2^255, which is between 57! and 58!.
+# Eight lanes reach 2^247, which is between 55! and 56!.
 expect_answer(run("factorial", [0]), 1)
-expect_answer(run("factorial", [57]), math.factorial(57))
-expect_trap(run("factorial", [58]))
-expect_answer(run("factorial", [1000], "--lanes", "267"), math.factorial(1000))
+expect_answer(run("factorial", [55]), math.factorial(55))
+expect_trap(run("factorial", [56]))
+expect_answer(run("factorial", [1000], "--lanes", "276"), math.factorial(1000))
 
 # Entries from -1 to 1 give zero pivots and singular matrices.
 matrices = [random_matrix(n, largest) for n in range(8) for largest in [1, 1, 1, 1, 9, 10**30]]
 for matrix in matrices + [random_matrix(40, 99)]:
     answer = determinant(matrix)
     for name in ["bird", "bareiss"]:
-        expect_answer(run(name, as_input(matrix), "--lanes", "45"), answer)
+        expect_answer(run(name, as_input(matrix), "--lanes", "47"), answer)
 
 # As lanes are added, traps give way to the true answer, with no wrong answer in between.
 matrix = random_matrix(10, 10**6)
@@ -70,7 +70,7 @@ answer = determinant(matrix)
 for name in ["bird", "bareiss"]:
     runs = [run(name, as_input(matrix), "--lanes", str(lanes)) for lanes in range(1, 16)]
     enough = next(i for i, ran in enumerate(runs) if ran.returncode == 0)
-    assert enough >= answer.bit_length() // 32
+    assert enough >= answer.bit_length() // 31
     for ran in runs[:enough]:
         expect_trap(ran)
     for ran in runs[enough:]:
