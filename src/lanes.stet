@@ -169,7 +169,7 @@ inline fn upper_product(a: u32, b: u32) -> u32 { u32((u64(a) * u64(b)) >> 32) }
 // If n is below the modulus, the subtraction wraps to something larger, so n is kept.
 inline fn reduce_once(n: u32, modulus: u32) -> u32 { min(n, n -% modulus) }
 
-proof fn remainder_is_unique(n: Int, quotient: Int, modulus: Int) {
+pub proof fn remainder_is_unique(n: Int, quotient: Int, modulus: Int) {
   claim if n >= 0 and 0 <= n - quotient * modulus < modulus {
     n % modulus == n - quotient * modulus
   }

@@ -24,15 +24,50 @@ pub type Moduli {
   // limits[i] is the largest bound that lanes 0 to i can represent by themselves.
   limits: List<Bound>,
 }
+  claim every later in 0..@values.size {
+    every earlier in 0..later { are_coprime(@values[earlier], @values[later]) }
+  }
+
+pub spec fn are_coprime(a: Int, b: Int) -> Bool {
+  every factor: Int { factor <= 1 or a % factor != 0 or b % factor != 0 }
+}
+
+pub spec fn product_of(values: [Modulus]) -> Int {
+  claim result >= 1
+
+  last = values.last() else return 1
+  product_of(values[..values.size - 1]) * last
+}
 
 pub fn Moduli.new(values: [Modulus]) -> Moduli {
   require values.size > 0
+  claim if succeeds { result.values == values }
+  claim if fails {
+    any later in 0..values.size {
+      any earlier in 0..later { not are_coprime(values[earlier], values[later]) }
+    }
+  }
+
+  // No two numbers within the limit are as far apart as the product, which is where remainders
+  // repeat.
+  claim if succeeds { 2 * result.limit().value() < product_of(values) }
 
   var product = big.Nat.from_u64(1), inverses = List<u32>(), limits = List<Bound>()
   for lane, modulus in values {
+    invariant product.value() == product_of(values[..lane])
+    invariant limits.size == lane and (lane == 0 or 2 * limits[lane - 1].value() < product.value())
+    invariant every later in 0..lane {
+      every earlier in 0..later { are_coprime(values[earlier], values[later]) }
+    }
+
     // A modulus is coprime to all those before it exactly when their product has an inverse.
     inverse = inverse_of(remainder_of(product, modulus), modulus)
       else fail shared_factor(values[..lane], modulus)
+    prove every earlier in 0..lane { are_coprime(values[earlier], modulus) } by {
+      divides_product(values[..lane], earlier)
+      coprime_by_inverse(product.value(), inverse, values[earlier], modulus)
+    }
+
     inverses.push(u32(inverse))
     product = product.mul(big.Nat.from_u64(u64(modulus)))
     limits.push(Bound.at_most(largest_size(product)))
@@ -48,6 +83,8 @@ pub fn Moduli.limit(self) -> Bound { @limits[@limits.size - 1] }
 // The range is symmetric. With an even product, half of it has the same remainders as its
 // negation, so neither is in the range.
 fn largest_size(product: big.Nat) -> big.Nat {
+  claim 2 * result.value() < product.value()
+
   below = product.checked_sub(big.Nat.from_u64(1)) else panic("a product of moduli isn't 0")
   below.shr(1)
 }
@@ -62,6 +99,8 @@ fn group_at(values: [Modulus], index: Int) -> Group {
 }
 
 fn remainder_of(n: big.Nat, modulus: Modulus) -> Int {
+  claim result == n.value() % modulus
+
   division = n.div_rem(big.Nat.from_u64(u64(modulus))) else panic("a modulus isn't 0")
   Int(division.remainder.to_u64() else panic("a remainder is less than its modulus"))
 }
@@ -69,23 +108,88 @@ fn remainder_of(n: big.Nat, modulus: Modulus) -> Int {
 // This is the extended Euclidean algorithm. It returns none if the two share a factor.
 fn inverse_of(n: Int, modulus: Modulus) -> Int? {
   require 0 <= n < modulus
+  claim if result is some(inverse) { 0 <= inverse < modulus and inverse * n % modulus == 1 }
 
   var larger: Int = modulus, smaller = n, larger_multiple = 0, smaller_multiple = 1
+  spec var larger_wraps = 1
+  spec var smaller_wraps = 0
   while smaller > 0 {
+    invariant larger == larger_multiple * n + larger_wraps * modulus
+    invariant smaller == smaller_multiple * n + smaller_wraps * modulus
+
     quotient = larger / smaller
+    spec next_wraps = larger_wraps - quotient * smaller_wraps
+    spec larger_wraps = smaller_wraps
+    spec smaller_wraps = next_wraps
     (larger, smaller) = (smaller, larger % smaller)
     (larger_multiple, smaller_multiple) =
       (smaller_multiple, larger_multiple - quotient * smaller_multiple)
   }
 
-  if larger == 1 { larger_multiple.floor_mod(modulus) } else { none }
+  if larger != 1 { return none }
+  inverse = larger_multiple.floor_mod(modulus)
+  spec wraps = -larger_wraps - larger_multiple.floor_div(modulus) * n
+  prove inverse * n == wraps * modulus + 1
+  proof lanes.remainder_is_unique(inverse * n, wraps, modulus)
+  inverse
 }
 
 fn shared_factor(earlier: [Modulus], second: Modulus) -> SharedFactor {
+  claim earlier.has(result.first) and result.second == second
+  claim result.factor > 1 and result.first % result.factor == 0 and second % result.factor == 0
+
   for first in earlier {
     factor = Int(first).gcd(second)
     if factor > 1 { return SharedFactor { first, second, factor } }
   }
 
   panic("a prime that divides a product divides one of its factors")
+}
+
+proof fn divides_product(values: [Modulus], position: Int) {
+  require 0 <= position < values.size
+  claim product_of(values) % values[position] == 0
+
+  spec before = values[..values.size - 1]
+  spec last = values[values.size - 1]
+  if position < before.size {
+    divides_product(before, position)
+    divides_multiple(values[position], product_of(before), last)
+  } else {
+    divides_multiple(last, last, product_of(before))
+  }
+}
+
+proof fn divides_multiple(divisor: Int, n: Int, times: Int) {
+  require divisor > 0, n >= 0, times >= 0, n % divisor == 0
+  claim n * times % divisor == 0
+
+  lanes.remainder_is_unique(n * times, n / divisor * times, divisor)
+}
+
+proof fn coprime_by_inverse(product: Int, inverse: Int, earlier: Modulus, modulus: Modulus) {
+  require product >= 0, inverse >= 0, product % earlier == 0
+  require inverse * (product % modulus) % modulus == 1
+  claim are_coprime(earlier, modulus)
+
+  spec times = inverse * (product / earlier)
+  spec wraps = inverse * (product / modulus) + inverse * (product % modulus) / modulus
+  prove earlier * times == modulus * wraps + 1
+  prove every factor: Int {
+    factor <= 1 or earlier % factor != 0 or modulus % factor != 0
+  } by {
+    not_both_multiples(factor, earlier, times, modulus, wraps)
+  }
+}
+
+// No factor divides two numbers whose multiples are 1 apart.
+proof fn not_both_multiples(factor: Int, a: Int, a_times: Int, b: Int, b_times: Int) {
+  require a >= 0, a_times >= 0, b >= 0, b_times >= 0, a * a_times == b * b_times + 1
+  claim factor <= 1 or a % factor != 0 or b % factor != 0
+
+  if factor > 1 and a % factor == 0 and b % factor == 0 {
+    divides_multiple(factor, a, a_times)
+    divides_multiple(factor, b, b_times)
+    lanes.remainder_is_unique(a * a_times, b * b_times / factor, factor)
+  }
 }
