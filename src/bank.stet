@@ -29,6 +29,19 @@ pub type Bank {
   latches: List<Latch>,
   pub readonly reconstructions: Int,
 }
+  claim @bounds.size > zero_slot and @latches.size == register_count
+  claim @blocks.size == @bounds.size * @moduli.groups.size
+  claim @peak.value() <= @moduli.limit().value()
+
+  // A register that's been paid for stays so until its remainders change.
+  claim every method {
+    every register: Register {
+      if (old self).is_latched(register)
+          and @blocks_of(register) == (old self).blocks_of(register) {
+        @is_latched(register)
+      }
+    }
+  }
 
 pub fn Bank.new(take moduli: Moduli) -> Bank {
   slot_count = Int(zero_slot) + 1
@@ -65,16 +78,37 @@ pub inline fn Bank.move(edit self, to: Slot, from: Slot) fails OutOfRange {
 }
 
 pub inline fn Bank.add(edit self, to: Register, a: Slot, b: Slot) fails OutOfRange {
+  claim fails == (old @bounds[a].plus(@bounds[b]).value() > @moduli.limit().value())
+  claim if succeeds {
+    @bounds[to].value() >= old @bounds[a].value() + old @bounds[b].value()
+  }
+
+  claim @reconstructions == old @reconstructions and @latches == old @latches
+
   @set_bound(to, @bounds[a].plus(@bounds[b]))
   @combine(to, a, b, (group, x, y) => group.add(x, y))
 }
 
 pub inline fn Bank.subtract(edit self, to: Register, a: Slot, b: Slot) fails OutOfRange {
+  claim fails == (old @bounds[a].plus(@bounds[b]).value() > @moduli.limit().value())
+  claim if succeeds {
+    @bounds[to].value() >= old @bounds[a].value() + old @bounds[b].value()
+  }
+
+  claim @reconstructions == old @reconstructions and @latches == old @latches
+
   @set_bound(to, @bounds[a].plus(@bounds[b]))
   @combine(to, a, b, (group, x, y) => group.subtract(x, y))
 }
 
 pub inline fn Bank.multiply(edit self, to: Register, a: Slot, b: Slot) fails OutOfRange {
+  claim fails == (old @bounds[a].times(@bounds[b]).value() > @moduli.limit().value())
+  claim if succeeds {
+    @bounds[to].value() >= old @bounds[a].value() * old @bounds[b].value()
+  }
+
+  claim @reconstructions == old @reconstructions and @latches == old @latches
+
   @set_bound(to, @bounds[a].times(@bounds[b]))
   @combine(to, a, b, (group, x, y) => group.multiply(x, y))
 }
@@ -86,6 +120,12 @@ pub inline fn Bank.is_equal(self, a: Register, b: Register) -> Bool {
 
 // Returns -1, 0 or 1 if a is less than, equal to or greater than b.
 pub fn Bank.compare(edit self, a: Register, b: Register) -> Int {
+  claim if (old self).is_latched(a) and (old self).is_latched(b) {
+    @reconstructions == old @reconstructions
+  }
+
+  claim @is_latched(a) and @is_latched(b)
+
   @reconstruct(a)
   @reconstruct(b)
   @latches[a].value.compare(@latches[b].value)
@@ -93,18 +133,32 @@ pub fn Bank.compare(edit self, a: Register, b: Register) -> Int {
 
 // Rounds the quotient down. Returns none if b is zero.
 pub fn Bank.divide(edit self, a: Register, b: Register) -> big.Division? {
+  claim if (old self).is_latched(a) and (old self).is_latched(b) {
+    @reconstructions == old @reconstructions
+  }
+
+  claim @is_latched(a) and @is_latched(b)
+
   @reconstruct(a)
   @reconstruct(b)
   @latches[a].value.div_rem_floor(@latches[b].value)
 }
 
 pub fn Bank.whole_number(edit self, register: Register) -> big.Integer {
+  claim if (old self).is_latched(register) { @reconstructions == old @reconstructions }
+  claim @is_latched(register)
+
   @reconstruct(register)
   @latches[register].value
 }
 
 // Latches the register's whole number, and shrinks its bound to fit that.
 pub fn Bank.reconstruct(edit self, register: Register) {
+  claim @reconstructions
+    == old @reconstructions + if (old self).is_latched(register) { 0 } else { 1 }
+  claim @is_latched(register) and @blocks == old @blocks
+  claim every other: Register { other == register or @latches[other] == old @latches[other] }
+
   if not @is_latched(register) {
     value = @moduli.reconstruct(@blocks_of(register), @bounds[register])
     bound = Bound.at_least(value.magnitude)

@@ -24,6 +24,7 @@ pub type Moduli {
   // limits[i] is the largest bound that lanes 0 to i can represent by themselves.
   limits: List<Bound>,
 }
+  claim @limits.size == @values.size > 0
   claim every later in 0..@values.size {
     every earlier in 0..later { are_coprime(@values[earlier], @values[later]) }
   }
