@@ -32,7 +32,6 @@ pub fn Bound.at_most(size: big.Nat) -> Bound {
   exponent = max(size.bit_length() - precision, 0)
   top = size.shr(exponent).to_u64() else panic("only the top 31 bits are left")
   proof power_is_shift(exponent)
-  prove top == size.value() / (1 << exponent)
   Bound { exponent, mantissa: Int(top) }
 }
 
@@ -58,8 +57,6 @@ pub inline fn Bound.times(self, other: Bound) -> Bound {
   claim result.value() >= @value() * other.value()
 
   product = @mantissa * other.mantissa
-  proof shifts_add(@exponent, other.exponent)
-  prove product * (1 << (@exponent + other.exponent)) == @value() * other.value()
   if product == 0 { Bound.zero() } else { round_up(product, @exponent + other.exponent) }
 }
 
@@ -72,7 +69,6 @@ inline fn round_up(n: Int, exponent: Size) -> Bound {
   excess = n.bit_width() - precision
   mantissa = shift_up(n, excess)
   proof covers_after_shift(n, exponent, mantissa, excess, exponent + excess)
-  proof shifts_add(exponent + excess, 1)
   if mantissa == 1 << precision {
     return Bound { exponent: exponent + excess + 1, mantissa: smallest_full }
   }
@@ -101,18 +97,11 @@ proof fn power_is_shift(n: Int) {
   claim big.power(2, n) == 1 << n
 }
 
-proof fn shifts_add(a: Int, b: Int) {
-  require a >= 0, b >= 0
-  claim 1 << (a + b) == (1 << a) * (1 << b)
-}
-
 // A mantissa that was shifted and rounded up still covers the number, if its exponent grew as much.
 proof fn covers_after_shift(n: Int, exponent: Int, shifted: Int, places: Int, new_exponent: Int) {
   require exponent >= 0, places >= 0, new_exponent >= exponent + places
   require shifted >= 0, shifted * (1 << places) >= n
   claim shifted * (1 << new_exponent) >= n * (1 << exponent)
 
-  shifts_add(exponent, places)
   prove 1 << new_exponent >= 1 << (exponent + places)
-  prove shifted * (1 << (exponent + places)) >= n * (1 << exponent)
 }

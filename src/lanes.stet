@@ -151,12 +151,8 @@ inline fn remainder_from(a: u32, b: u32, quotient: u32, modulus: u32) -> u32 {
   }
 
   excess = a *% b -% quotient *% modulus
-  prove if modulus <= max_modulus and 0 <= a * b - quotient * modulus < 2 * modulus {
-    excess == a * b - quotient * modulus
-  }
 
   proof remainder_is_unique(a * b, quotient, modulus)
-  proof remainder_is_unique(a * b, quotient + 1, modulus)
   reduce_once(excess, modulus)
 }
 
@@ -185,12 +181,8 @@ proof fn fraction_is_close(b: u32, modulus: u32, high: u32, low: u32) {
 
   spec reciprocal = high * word_radix + low
   spec shortfall = (1 << 64) - reciprocal * modulus
-  spec dropped = b * low % word_radix
   prove 0 < shortfall <= modulus
-  prove fraction * word_radix + dropped == b * reciprocal
-  prove (b * word_radix - fraction * modulus) * word_radix == b * shortfall + dropped * modulus
   prove 0 <= b * shortfall <= word_radix * modulus
-  prove 0 <= dropped * modulus <= word_radix * modulus
 }
 
 proof fn quotient_is_close(a: Int, b: Int, modulus: Int, fraction: Int) {
@@ -200,9 +192,7 @@ proof fn quotient_is_close(a: Int, b: Int, modulus: Int, fraction: Int) {
 
   claim 0 <= a * b - a * fraction / word_radix * modulus < 2 * modulus
 
-  spec quotient = a * fraction / word_radix
-  spec dropped = a * fraction % word_radix
-  prove (a * b - quotient * modulus) * word_radix == a * shortfall + dropped * modulus
-  prove 0 <= dropped * modulus < word_radix * modulus
-  prove 0 <= a * shortfall
+  // The fraction's shortfall and the bits that the shift drops each cost at most one modulus.
+  prove (a * b - a * fraction / word_radix * modulus) * word_radix
+    == a * shortfall + a * fraction % word_radix * modulus
 }

@@ -65,7 +65,6 @@ pub fn Moduli.new(values: [Modulus]) -> Moduli {
     inverse = inverse_of(remainder_of(product, modulus), modulus)
       else fail shared_factor(values[..lane], modulus)
     prove every earlier in 0..lane { are_coprime(values[earlier], modulus) } by {
-      divides_product(values[..lane], earlier)
       coprime_by_inverse(product.value(), inverse, values[earlier], modulus)
     }
 
@@ -115,7 +114,10 @@ fn inverse_of(n: Int, modulus: Modulus) -> Int? {
   spec var larger_wraps = 1
   spec var smaller_wraps = 0
   while smaller > 0 {
+    // Each remainder is its multiple of n, give or take whole moduli.
     invariant larger == larger_multiple * n + larger_wraps * modulus
+
+    // The same goes for the smaller one.
     invariant smaller == smaller_multiple * n + smaller_wraps * modulus
 
     quotient = larger / smaller
@@ -131,7 +133,6 @@ fn inverse_of(n: Int, modulus: Modulus) -> Int? {
   inverse = larger_multiple.floor_mod(modulus)
   spec wraps = -larger_wraps - larger_multiple.floor_div(modulus) * n
   prove inverse * n == wraps * modulus + 1
-  proof lanes.remainder_is_unique(inverse * n, wraps, modulus)
   inverse
 }
 
@@ -147,25 +148,9 @@ fn shared_factor(earlier: [Modulus], second: Modulus) -> SharedFactor {
   panic("a prime that divides a product divides one of its factors")
 }
 
-proof fn divides_product(values: [Modulus], position: Int) {
-  require 0 <= position < values.size
-  claim product_of(values) % values[position] == 0
-
-  spec before = values[..values.size - 1]
-  spec last = values[values.size - 1]
-  if position < before.size {
-    divides_product(before, position)
-    divides_multiple(values[position], product_of(before), last)
-  } else {
-    divides_multiple(last, last, product_of(before))
-  }
-}
-
 proof fn divides_multiple(divisor: Int, n: Int, times: Int) {
   require divisor > 0, n >= 0, times >= 0, n % divisor == 0
   claim n * times % divisor == 0
-
-  lanes.remainder_is_unique(n * times, n / divisor * times, divisor)
 }
 
 proof fn coprime_by_inverse(product: Int, inverse: Int, earlier: Modulus, modulus: Modulus) {
@@ -175,6 +160,8 @@ proof fn coprime_by_inverse(product: Int, inverse: Int, earlier: Modulus, modulu
 
   spec times = inverse * (product / earlier)
   spec wraps = inverse * (product / modulus) + inverse * (product % modulus) / modulus
+
+  // The inverse gives two multiples that are 1 apart.
   prove earlier * times == modulus * wraps + 1
   prove every factor: Int {
     factor <= 1 or earlier % factor != 0 or modulus % factor != 0
@@ -191,6 +178,5 @@ proof fn not_both_multiples(factor: Int, a: Int, a_times: Int, b: Int, b_times: 
   if factor > 1 and a % factor == 0 and b % factor == 0 {
     divides_multiple(factor, a, a_times)
     divides_multiple(factor, b, b_times)
-    lanes.remainder_is_unique(a * a_times, b * b_times / factor, factor)
   }
 }
