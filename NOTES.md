@@ -12,4 +12,15 @@
 4. Once I've paid to reconstruct a register, I don't pay again until it changes.
 5. Adding, subtracting and multiplying never cost a reconstruction.
 6. Moduli that share a factor are refused before anything runs, and coprime ones are accepted.
-7. Damaged program bytes are refused before anything runs, and no program crashes the emulator.
+7. Malformed program bytes are refused before anything runs, and no program crashes the emulator, short of using up the host's memory.
+
+## Other rules
+- A bound keeps 31 significant bits and rounds up, by about a billionth at each step. So a number that's that close to the end of a large range traps, although it would fit.
+- Writing the same number to a register isn't a change. Nor is changing it and changing it back between two reconstructions.
+- A reconstruction belongs to its register. A copy, a loaded cell, a constant or a quotient is charged when it's first reconstructed.
+- A constant that's out of range only traps if its `set` runs.
+- Division by zero, an address outside memory, an index that overflows and `input` after the last number all trap.
+- The remainder from `mod` has the divisor's sign.
+- The cycles are reported after a trap too. The instruction that trapped takes no lane cycle, but pays for what it reconstructed.
+- Input that the program never reads is ignored, and a program may run forever.
+- A jump's target may be an instruction's number, counted from 0, as it is in a trace or a trap.
