@@ -1,6 +1,10 @@
-import arrays
-
 type Modulus = u32 where 2 <= it <= max_modulus
+
+fn block_by(lane_value: fn(Int) -> u32) -> Block {
+  var block = [u32(0); group_size]
+  for lane in 0..group_size { block[lane] = lane_value(lane) }
+  block
+}
 
 // Checks each operation against the processor's own division.
 fn check_lanes(moduli: Block, words: Block, other_words: Block) {
@@ -13,7 +17,7 @@ fn check_lanes(moduli: Block, words: Block, other_words: Block) {
 
   sum = group.add(a, b)
   difference = group.subtract(a, b)
-  factors = arrays.map(words, word => word >> 1)
+  factors = block_by(lane => words[lane] >> 1)
   product = group.multiply(factors, b)
   appended = group.append_word(a, other_words[0])
   for lane, modulus in moduli {
@@ -26,7 +30,7 @@ fn check_lanes(moduli: Block, words: Block, other_words: Block) {
 }
 
 test "each lane agrees with plain division" (moduli: [Modulus; 8], a: Block, b: Block) {
-  check_lanes(arrays.map(moduli, modulus => u32(modulus)), a, b)
+  check_lanes(block_by(lane => moduli[lane]), a, b)
 }
 
 test "the extreme moduli and remainders" {
@@ -35,8 +39,8 @@ test "the extreme moduli and remainders" {
     [0; 8],
     [1; 8],
     [u32.max_value(); 8],
-    arrays.map(moduli, modulus => modulus / 2),
-    arrays.map(moduli, modulus => modulus - 1),
+    block_by(lane => moduli[lane] / 2),
+    block_by(lane => moduli[lane] - 1),
   ]
 
   for a in edges {
