@@ -1,72 +1,78 @@
-// Compares the machine with a plain one, which keeps whole numbers and exact bounds.
+// Compares the machine, after each instruction, with a plain one that keeps whole numbers.
 import big { Integer }
-import random
+import random { Rng }
 import ./assembler
-import ./machine { Machine }
+import ./bound { Bound }
+import ./lanes { max_modulus }
+import ./machine { Machine, Trap }
 import ./moduli { Moduli, Modulus }
-import ./program { Program }
+import ./program { Op, Program, Register }
 
-// With only four registers and cells, steps often use the same ones.
-type Place = Int where 0 <= it < 4
+// An instruction, which only uses the fields that its operands call for.
+data Line { op: Op, registers: [Register; 3], word: i32, constant: Integer, target: u8 }
 
-type Step =
-  | set(Place, Int)
-  | mov(Place, Place)
-  | neg(Place, Place)
-  | add(Place, Place, Place)
-  | sub(Place, Place, Place)
-  | mul(Place, Place, Place)
-  | div(Place, Place, Place)
-  | mod(Place, Place, Place)
-  | load(Place, Place)
-  | store(Place, Place)
-  | jlt(Place, Place)
-  | jeq(Place, Place)
-  | tighten(Place)
-  | print(Place)
+fn source_of(line: Line, line_count: Size) -> Text {
+  operands = List.filled_by(line.op.operands.size, position => match line.op.operands[position] {
+    :number => "r{line.registers[position]}"
+    :index => "x{line.registers[position]}"
+    :word => "{line.word}"
+    :constant => "{line.constant}"
+    :target => "{target_of(line, line_count)}"
+  })
 
-table Hardware | moduli: [Modulus] {
-  tiny         | [3, 5, 7]
-  even         | [255, 256, 257]
-  wide         | [2_147_483_645, 2_147_483_646, 2_147_483_647]
-  many         | [7, 2_147_483_629, 9, 65_537, 2, 11, 2_147_483_587, 13, 2_147_483_647, 25, 2_147_483_579]
+  "{line.op.name} {operands.join(", ")}"
 }
 
-// Index register n holds n. A jump that's taken skips a print.
-fn source_of(step: Step, label: Text) -> Text {
-  match step {
-    :set(to, n) => "set r{to}, {n}"
-    :mov(to, a) => "mov r{to}, r{a}"
-    :neg(to, a) => "neg r{to}, r{a}"
-    :add(to, a, b) => "add r{to}, r{a}, r{b}"
-    :sub(to, a, b) => "sub r{to}, r{a}, r{b}"
-    :mul(to, a, b) => "mul r{to}, r{a}, r{b}"
-    :div(to, a, b) => "div r{to}, r{a}, r{b}"
-    :mod(to, a, b) => "mod r{to}, r{a}, r{b}"
-    :load(to, cell) => "load r{to}, x{cell}"
-    :store(a, cell) => "store r{a}, x{cell}"
-    :jlt(a, b) => "jlt r{a}, r{b}, {label}\nprint r{a}\n{label}:"
-    :jeq(a, b) => "jeq r{a}, r{b}, {label}\nprint r{a}\n{label}:"
-    :tighten(a) => "tighten r{a}"
-    :print(a) => "print r{a}"
-  }
+fn target_of(line: Line, line_count: Size) -> Size { Int(line.target) % (line_count + 1) }
+
+// `unrounded` is what the bound would be if it were never rounded.
+data Number { value: Integer, bound: Integer, unrounded: Integer }
+
+const zero = exactly(Integer.from_int(0))
+
+fn exactly(value: Integer) -> Number {
+  Number { value, bound: to_31_bits(value.abs()), unrounded: value.abs() }
 }
 
-data Number { value: Integer, bound: Integer }
+fn to_31_bits(size: Integer) -> Integer {
+  excess = max(size.magnitude.bit_length() - 31, 0)
+  size.neg().shr(excess).shl(excess).neg()
+}
 
-fn exactly(value: Integer) -> Number { Number { value, bound: value.abs() } }
+fn Number.neg(self) -> Number { Number { ..self, value: @value.neg() } }
+
+fn Number.add(self, other: Number) -> Number {
+  bound = to_31_bits(@bound.add(other.bound))
+  Number { value: @value.add(other.value), bound, unrounded: @unrounded.add(other.unrounded) }
+}
+
+fn Number.mul(self, other: Number) -> Number {
+  bound = to_31_bits(@bound.mul(other.bound))
+  Number { value: @value.mul(other.value), bound, unrounded: @unrounded.mul(other.unrounded) }
+}
 
 type Model {
-  registers: List<Number> = List.filled(4, exactly(Integer.from_int(0))),
-  cells: List<Number> = List.filled(4, exactly(Integer.from_int(0))),
-  paid_for: List<Integer?> = List.filled(4, none),
+  lane_count: Size,
+  product: Integer,
+  input: List<Integer>,
+  registers: List<Number> = List.filled(16, zero),
+  indexes: [i32; 16] = [0; 16],
+  cells: Map<Int, Number> = Map(),
+  paid_for: List<Integer?> = List.filled(16, none),
+  at: Size = 0,
+  lane_cycles: Int = 0,
   reconstructions: Int = 0,
-  printed: List<Integer> = [],
   peak: Integer = Integer.from_int(0),
-  divided_by_zero: Bool = false,
+  printed: List<Integer> = [],
 }
 
-fn Model.whole(edit self, register: Place) -> Integer {
+fn Model.new(moduli: [Modulus], input: [Integer]) -> Model {
+  var product = Integer.from_int(1)
+  for modulus in moduli { product = product.mul_int(modulus) }
+  Model { lane_count: moduli.size, product, input: input.reversed() }
+}
+
+fn Model.whole(edit self, register: Register) -> Integer {
   value = @registers[register].value
   if @paid_for[register] != value { @reconstructions += 1 }
   @paid_for[register] = value
@@ -74,129 +80,284 @@ fn Model.whole(edit self, register: Place) -> Integer {
   value
 }
 
-fn Model.write(edit self, register: Place, take number: Number) {
+// Whether a bound is more than half of the moduli's product, or exactly half.
+fn Model.is_beyond(self, bound: Integer) -> Bool { bound.mul_int(2).compare(@product) >= 0 }
+
+fn Model.write(edit self, register: Register, take number: Number) {
+  // Rounding only brings a trap forward within a millionth of the range's end, and never delays it.
+  expect number.bound.compare(number.unrounded) >= 0
+  if @is_beyond(number.bound) {
+    expect @is_beyond(number.unrounded.add(number.unrounded.shr(20)))
+    limit = Bound.at_most(@product.sub_int(1).shr(1).magnitude)
+    fail Trap.out_of_range(Bound.at_least(number.bound.magnitude), limit)
+  }
+
   if number.bound.compare(@peak) > 0 { @peak = number.bound }
   @registers[register] = number
 }
 
-fn Model.print(edit self, register: Place) {
-  value = @whole(register)
-  @printed.push(value)
+fn Model.feed(edit self, register: Register, value: Integer) {
+  @write(register, exactly(value))
+  @lane_cycles += @lane_count - 1
 }
 
-fn Model.apply(edit self, step: Step) {
-  r = @registers
-  match step {
-    :set(to, n) => @write(to, exactly(Integer.from_int(n)))
-    :mov(to, a) => @write(to, r[a])
-    :neg(to, a) => @write(to, Number { value: r[a].value.neg(), bound: r[a].bound })
-    :add(to, a, b) =>
-      @write(to, Number { value: r[a].value.add(r[b].value), bound: r[a].bound.add(r[b].bound) })
-    :sub(to, a, b) =>
-      @write(to, Number { value: r[a].value.sub(r[b].value), bound: r[a].bound.add(r[b].bound) })
-    :mul(to, a, b) =>
-      @write(to, Number { value: r[a].value.mul(r[b].value), bound: r[a].bound.mul(r[b].bound) })
-    :div(to, a, b) | :mod(to, a, b) => {
-      dividend = @whole(a)
-      match dividend.div_rem_floor(@whole(b)) {
-        some(answer) =>
-          @write(to, exactly(if step is :div(..) { answer.quotient } else { answer.remainder }))
-        none => @divided_by_zero = true
-      }
+fn Model.address(self, index: Register) -> Int {
+  if not 0 <= @indexes[index] <= 1_048_575 { fail Trap.bad_address(@indexes[index]) }
+  @indexes[index]
+}
+
+fn as_index(n: Int?) -> i32 {
+  i32.of(n else fail Trap.index_overflow) else fail Trap.index_overflow
+}
+
+fn Model.step(edit self, line: Line, line_count: Size) fails Trap {
+  [a, b, c] = line.registers
+  (r, x) = (@registers, @indexes)
+  var jumps = false
+  match line.op {
+    :halt => @at = line_count - 1
+    :set => @write(a, exactly(line.constant))
+    :mov => @write(a, r[b])
+    :neg => @write(a, r[b].neg())
+    :add => @write(a, r[b].add(r[c]))
+    :sub => @write(a, r[b].add(r[c].neg()))
+    :mul => @write(a, r[b].mul(r[c]))
+    :load => @write(a, @cells.get(@address(b)) else zero)
+    :store => @cells[@address(b)] = r[a]
+    :input => {
+      value = @input.pop() else fail Trap.no_more_input
+      @feed(a, value)
     }
-    :load(to, cell) => @write(to, @cells[cell])
-    :store(a, cell) => @cells[cell] = r[a]
-    :jlt(a, b) => {
+    :jmp => jumps = true
+    :jeq => jumps = r[a].value == r[b].value
+    :jne => jumps = r[a].value != r[b].value
+    :print => {
+      value = @whole(a)
+      @printed.push(value)
+    }
+    :jlt | :jle => {
       left = @whole(a)
-      if left.compare(@whole(b)) >= 0 { @print(a) }
+      order = left.compare(@whole(b))
+      jumps = order < 0 or (order == 0 and line.op is :jle)
     }
-    :jeq(a, b) => if r[a].value != r[b].value { @print(a) }
-    :tighten(a) => _ = @whole(a)
-    :print(a) => @print(a)
+    :div | :mod => {
+      dividend = @whole(b)
+      answer = dividend.div_rem_floor(@whole(c)) else fail Trap.division_by_zero
+      @feed(a, if line.op is :div { answer.quotient } else { answer.remainder })
+    }
+    :tighten => _ = @whole(a)
+    :xget => @indexes[a] = as_index(@whole(b).to_int())
+    :xset => @indexes[a] = line.word
+    :xadd => @indexes[a] = as_index(Int(x[b]) + x[c])
+    :xaddi => @indexes[a] = as_index(Int(x[b]) + line.word)
+    :xmul => @indexes[a] = as_index(Int(x[b]) * x[c])
+    :xjlt => jumps = x[a] < x[b]
   }
+
+  @at = if jumps { target_of(line, line_count) } else { @at + 1 }
+  @lane_cycles += 1
 }
 
-// Whether a bound is more than half of the moduli's product, or exactly half.
-fn is_beyond(bound: Integer, hardware: Hardware) -> Bool {
-  var product = Integer.from_int(1)
-  for modulus in hardware.moduli { product = product.mul_int(modulus) }
-  bound.mul_int(2).compare(product) >= 0
+fn Model.try_step(edit self, line: Line, line_count: Size) -> Trap? {
+  @step(line, line_count) catch trap { return trap }
+  none
 }
 
-// Runs the steps on both machines, as far as the first trap.
-fn check_steps(steps: [Step], hardware: Hardware) {
-  var source = "xset x1, 1\nxset x2, 2\nxset x3, 3\n"
-  for index, step in steps { source.add("{source_of(step, "after_{index}")}\n") }
-  var emulator = Machine(Program.decode(assembler.assemble(source)), Moduli(hardware.moduli))
-  var printed = List<Integer>(), trap: machine.Trap? = none
+data Trial { lines: List<Line>, moduli: List<Modulus>, input: List<Integer> }
+
+// The emulator, with the input that it hasn't read and all that it has printed.
+type Session { emulator: Machine, input: List<Integer>, printed: List<Integer> = [] }
+
+fn Session.new(trial: Trial) -> Session {
+  source = trial.lines.map(line => source_of(line, trial.lines.size)).join("\n")
+  emulator = Machine(Program.decode(assembler.assemble(source)), Moduli(trial.moduli))
+  Session { emulator, input: trial.input.reversed() }
+}
+
+fn Session.run(edit self, max_steps: Size) -> Trap? {
   {
-    while emulator.run(1000) is :printed(number) { printed.push(number) }
-  } catch reason {
-    trap = reason
+    match @emulator.run(max_steps) {
+      :printed(number) => @printed.push(number)
+      :wants_input => @emulator.give_input(@input.pop())
+      :halted | :out_of_steps => {}
+    }
+  } catch trap {
+    return trap
   }
 
-  // The machine rounds its bounds up, so it may also trap within a millionth of the range's end.
-  var model = Model {}
-  for step in steps {
-    model.apply(step)
-    is_near_the_end = is_beyond(model.peak.add(model.peak.shr(20)), hardware)
-    if model.divided_by_zero or is_beyond(model.peak, hardware) { break }
-    if is_near_the_end
-        and trap is some(:out_of_range(..))
-        and model.printed == printed
-        and model.reconstructions == emulator.bank.reconstructions {
-      return
+  none
+}
+
+fn Session.expect_like(self, model: Model, register: Register) {
+  bank = @emulator.bank
+  expect @printed == model.printed
+  expect @emulator.at == model.at and @emulator.indexes == model.indexes
+  expect @emulator.lane_cycles == model.lane_cycles
+  expect bank.reconstructions == model.reconstructions
+  expect @emulator.reconstruction_cycles() == model.reconstructions * model.lane_count.pow(2)
+  expect bank.peak == Bound.at_least(model.peak.magnitude)
+  expect bank.bounds[..16] == model.registers.map(each => Bound.at_least(each.bound.magnitude))
+  for lane, remainder in bank.remainders(register) {
+    division =
+      model.registers[register].value.div_rem_floor(Integer.from_int(bank.moduli.values[lane]))
+    expect division?.remainder == Integer.from_int(remainder)
+  }
+}
+
+table kind_of(trap: Trap) -> Str {
+  :out_of_range(..) => "range"
+  :division_by_zero => "division"
+  :bad_address(_)   => "address"
+  :index_overflow   => "index"
+  :no_more_input    => "input"
+}
+
+// Runs both machines until they stop, or for 400 steps. Returns a word for each thing that
+// happened.
+fn check(trial: Trial) -> Set<Text> {
+  var session = Session(trial), model = Model(trial.moduli, trial.input)
+  var trap: Trap? = none, seen = Set<Text>()
+  for _ in 0..400 {
+    at = model.at
+    line = trial.lines.get(at) else break
+    trap = model.try_step(line, trial.lines.size)
+    expect session.run(1) == trap
+    session.expect_like(model, line.registers[0])
+    if trap is some(reason) {
+      seen.add(kind_of(reason))
+      break
+    }
+
+    way = if model.at == at + 1 { "on" } else if model.at > at { "ahead" } else { "back" }
+    seen.add("{line.op.name} {way}")
+  }
+
+  // A run that stops comes to the same end if it isn't paused after each instruction.
+  if trap is not none or model.at == trial.lines.size {
+    var unpaused = Session(trial), ending: Trap? = none
+    while ending is none and unpaused.emulator.at < trial.lines.size { ending = unpaused.run(1000) }
+    expect ending == trap
+    for register in 0..16 { unpaused.expect_like(model, u8(register)) }
+  }
+
+  seen
+}
+
+const chosen_moduli: List<List<Modulus>> = [
+  [2],
+  [3, 5, 7],
+  [255, 256, 257],
+  [2_147_483_645, 2_147_483_646, 2_147_483_647],
+  [7, 2_147_483_629, 9, 65_537, 2, 11, 2_147_483_587, 13, 2_147_483_647, 25, 2_147_483_579],
+]
+
+// Draws up to 26 moduli of any size, which is a little more than three groups of lanes.
+fn draw_moduli(edit rng: Rng) -> List<Modulus> {
+  if rng.below(3) == 0 { return chosen_moduli[rng.below(chosen_moduli.size)] }
+  var moduli = List<Modulus>()
+  for _ in 0..1 + rng.below(26) {
+    offset = rng.below(1 << (1 + rng.below(30)))
+    var modulus = if rng.below(2) == 0 { 2 + offset } else { max_modulus - offset }
+    while moduli.any(earlier => earlier.gcd(modulus) > 1) { modulus = 2 + rng.below(1 << 30) }
+    moduli.push(modulus)
+  }
+
+  moduli
+}
+
+// Favors tiny numbers, and those at the end of the range that some of the first lanes have.
+fn draw_number(edit rng: Rng, moduli: [Modulus]) -> Integer {
+  reach = Model(moduli[..1 + rng.below(moduli.size)], []).product.shr(1)
+  size = match rng.below(5) {
+    0 => Integer.from_int(rng.below(4))
+    1 => Integer.from_int(rng.below(1 << (1 + rng.below(62))))
+    2 => reach.add_int(rng.below(3) - 1)
+    3 => reach.sub(reach.shr(31 - rng.below(3)))
+    else => reach.shr(rng.below(reach.magnitude.bit_length()))
+  }
+
+  if rng.below(2) == 0 { size } else { size.neg() }
+}
+
+const edge_words: [i32] = [-1, 1_048_575, 1_048_576, 46_341, i32.min_value(), i32.max_value()]
+
+fn draw_line(edit rng: Rng, moduli: [Modulus], pool: [Register]) -> Line {
+  var registers: [Register; 3] = [0; 3]
+  for edit register in registers { register = pool[rng.below(pool.size)] }
+  Line {
+    op: Op.all[rng.below(Op.all.size)],
+    registers,
+    word: if rng.below(4) == 0 {
+      edge_words[rng.below(edge_words.size)]
+    } else {
+      i32(rng.below(4))
+    },
+    constant: draw_number(edit rng, moduli),
+    target: u8(rng.below(256)),
+  }
+}
+
+// Programs that are drawn blindly mostly work on zeros, trap early or never stop. So this draws
+// each line when the plain machine first gets there, and draws again if the run would stop too
+// soon.
+fn draw_trial(seed: u64) -> Trial {
+  var rng = random.new(seed), lines: List<Line?> = List.filled(100, none)
+  moduli = draw_moduli(edit rng)
+  input = List.filled_by(rng.below(8), _ => draw_number(edit rng, moduli))
+
+  // With only a few of the registers in a program, its instructions often use the same ones.
+  pool: List<Register> = List.filled_by(2 + rng.below(6), _ => u8(rng.below(16)))
+  var model = Model(moduli, input), kept = 0
+  while kept < 80 {
+    var line = draw_line(edit rng, moduli, pool), next = copy model
+    if kept < pool.size { line = Line { ..line, op: :set, registers: [pool[kept]; 3] } }
+    lines[model.at] = line
+    if reaches_a_new_line(edit next, lines) {
+      model = next
+      kept += 1
+    } else if kept >= 60 {
+      break
     }
   }
 
-  expect printed == model.printed
-  expect emulator.bank.reconstructions == model.reconstructions
-  expect (trap is some(:division_by_zero)) == model.divided_by_zero
-  expect (trap is some(:out_of_range(..))) == is_beyond(model.peak, hardware)
+  halt = Line { op: :halt, registers: [0; 3], word: 0, constant: zero.value, target: 0 }
+  Trial { lines: lines.map(line => line else halt), moduli, input }
 }
 
-test "any steps print, cost and trap as the plain machine says" (
-  steps: List<Step>,
-  hardware: Hardware,
+fn reaches_a_new_line(edit model: Model, lines: [Line?]) -> Bool {
+  for _ in 0..30 {
+    line = lines[model.at] else return true
+    if model.try_step(line, lines.size) is not none or model.at == lines.size { break }
+  }
+
+  false
+}
+
+test "any program prints, costs and traps as the plain machine says" (
+  lines: List<Line>,
+  input: List<Integer>,
+  seed: u64,
 ) {
   set_time_limit(120s)
-  check_steps(steps + [:print(0), :print(1), :print(2), :print(3)], hardware)
+  var rng = random.new(seed)
+  _ = check(Trial { lines, moduli: draw_moduli(edit rng), input })
 }
 
-// Generated steps mostly work on zeros, or trap early. These start from other numbers, and leave
-// out the steps that would trap, apart from the last few.
-test "long runs that stay in range do too" (seed: u64, hardware: Hardware) {
+test "long runs that stay in range do too" (seed: u64) {
   set_time_limit(120s)
-  var rng = random.new(seed), steps = List<Step>(), model = Model {}
-  for turn in 0..70 {
-    (to, a, b) = (rng.below(4), rng.below(4), rng.below(4))
-    n = rng.below(1 << (1 + rng.below(62))) * (1 - 2 * rng.below(2))
-    choices: List<Step> = [
-      :set(to, n),
-      :set(to, n % 9),
-      :mov(to, a),
-      :neg(to, a),
-      :add(to, a, b),
-      :sub(to, a, b),
-      :mul(to, a, b),
-      :mul(to, a, b),
-      :div(to, a, b),
-      :mod(to, a, b),
-      :load(to, a),
-      :store(a, b),
-      :jlt(a, b),
-      :jeq(a, b),
-      :tighten(a),
-      :print(a),
-    ]
+  _ = check(draw_trial(seed))
+}
 
-    step = if turn < 4 { Step.set(turn, n % 50) } else { choices[rng.below(choices.size)] }
-    var next = copy model
-    next.apply(step)
-    if turn < 67 and (next.divided_by_zero or is_beyond(next.peak, hardware)) { continue }
-    steps.push(step)
-    model = next
+test "the long runs reach every instruction and every trap, and jump both ways" {
+  set_time_limit(120s)
+  var seen = Set<Text>()
+  for seed in 0..100 { seen.add_all(check(draw_trial(u64(seed)))) }
+  for op in Op.all {
+    expect seen.has("{op.name} {if op is :halt | :jmp { "ahead" } else { "on" }}")
+    if op.operands.has(:target) {
+      expect seen.has("{op.name} ahead") and seen.has("{op.name} back")
+    }
   }
 
-  check_steps(steps, hardware)
+  for trap in ["range", "division", "address", "index", "input"] { expect seen.has(trap) }
 }
