@@ -2,6 +2,8 @@
 //
 // It's a small float that always rounds up. An exact bound would cost as much as the arithmetic
 // that the lanes avoid, and a count of bits would double at every addition.
+part proofs/bound
+
 import big
 
 const precision = 31
@@ -15,24 +17,59 @@ pub type Bound { exponent: Size, mantissa: Mantissa }
 
 pub spec fn Bound.value(self) -> Int { @mantissa * (1 << @exponent) }
 
+// Rounds a size up to 31 significant bits. Every bound is exactly this, and never looser.
+pub spec fn rounded_up(size: Int) -> Int {
+  opaque
+
+  decreases max(size, 0)
+  claim result >= size
+
+  if size < 1 << precision { size } else { 2 * rounded_up((size + 1) / 2) }
+}
+
+// Rounding adds less than a billionth, so it can't be why a number that easily fits is refused.
+pub proof fn rounding_is_slight(size: Int) {
+  require size >= 0
+  claim (rounded_up(size) - size) * 1_000_000_000 <= size
+
+  prove rounded_up(size) - size < rounding_unit(size)
+}
+
 pub fn Bound.zero() -> Bound { Bound { exponent: 0, mantissa: 0 } }
 
 // Returns the smallest bound that is at least `size`.
 pub fn Bound.at_least(size: big.Nat) -> Bound {
   claim result.value() >= size.value()
+  claim result.value() == rounded_up(size.value())
 
   below = Bound.at_most(size.checked_sub(big.Nat.from_u64(1)) else return Bound.zero())
+  proof rounds_alike(size.value(), below.mantissa + 1, below.exponent)
+  proof rounds_alike(
+    (below.mantissa + 1) * (1 << below.exponent),
+    below.mantissa + 1,
+    below.exponent,
+  )
   round_up(below.mantissa + 1, below.exponent)
 }
 
 // Returns the largest bound that is at most `size`.
 pub fn Bound.at_most(size: big.Nat) -> Bound {
   claim result.value() <= size.value() < (result.mantissa + 1) * (1 << result.exponent)
+  claim every other: Bound {
+    (other.value() > result.value()) == (other.value() > size.value())
+  }
 
   exponent = max(size.bit_length() - precision, 0)
   top = size.shr(exponent).to_u64() else panic("only the top 31 bits are left")
   proof power_is_shift(exponent)
-  Bound { exponent, mantissa: Int(top) }
+  below = Bound { exponent, mantissa: Int(top) }
+  prove every other: Bound {
+    other.value() <= below.value() or other.value() > size.value()
+  } by {
+    leaves_a_gap(below, other)
+  }
+
+  below
 }
 
 pub inline fn Bound.exceeds(self, other: Bound) -> Bool {
@@ -44,31 +81,38 @@ pub inline fn Bound.exceeds(self, other: Bound) -> Bool {
 // Bounds a sum or a difference.
 pub inline fn Bound.plus(self, other: Bound) -> Bound {
   claim result.value() >= @value() + other.value()
+  claim result.value() == rounded_up(@value() + other.value())
 
   (large, small) = if @exponent >= other.exponent { (self, other) } else { (other, self) }
   gap = min(large.exponent - small.exponent, precision)  // A longer shift gives the same answer.
   aligned = shift_up(small.mantissa, gap)
-  proof covers_after_shift(small.mantissa, small.exponent, aligned, gap, large.exponent)
+  proof sum_rounds_alike(large, small, gap, aligned)
   round_up(large.mantissa + aligned, large.exponent)
 }
 
 // Bounds a product.
 pub inline fn Bound.times(self, other: Bound) -> Bound {
   claim result.value() >= @value() * other.value()
+  claim result.value() == rounded_up(@value() * other.value())
 
   product = @mantissa * other.mantissa
+  proof shift_of_sum(@exponent, other.exponent)
+  prove @value() * other.value() == product * (1 << (@exponent + other.exponent))
   if product == 0 { Bound.zero() } else { round_up(product, @exponent + other.exponent) }
 }
 
 // Returns the smallest bound that is at least n * 2^exponent.
 inline fn round_up(n: Int, exponent: Size) -> Bound {
   require 0 <= n < 1 << (2 * precision), exponent == 0 or n >= smallest_full
-  claim result.value() >= n * (1 << exponent)
+  claim result.value() == rounded_up(n * (1 << exponent))
 
+  proof rounds_alike(n * (1 << exponent), n, exponent)
   if n < 1 << precision { return Bound { exponent, mantissa: n } }
   excess = n.bit_width() - precision
   mantissa = shift_up(n, excess)
-  proof covers_after_shift(n, exponent, mantissa, excess, exponent + excess)
+  proof rounds_alike(n, mantissa, excess)
+  proof shift_of_sum(exponent, excess)
+  prove rounded_up(mantissa) == mantissa
   if mantissa == 1 << precision {
     return Bound { exponent: exponent + excess + 1, mantissa: smallest_full }
   }
@@ -79,7 +123,7 @@ inline fn round_up(n: Int, exponent: Size) -> Bound {
 // Divides by 2^places, and rounds up.
 inline fn shift_up(n: Int, places: Int) -> Int {
   require 0 <= n < 1 << (2 * precision), 0 <= places <= precision
-  claim result >= 0, result * (1 << places) >= n
+  claim result >= 0, (result - 1) * (1 << places) < n <= result * (1 << places)
 
   (n + (1 << places) - 1) >> places
 }
@@ -90,18 +134,4 @@ pub Bound is Shown {
     if @exponent == 0 { return "{@mantissa}" }
     "2^{(F64(@exponent) + F64(@mantissa).log2()).to_fixed(2)}"
   }
-}
-
-proof fn power_is_shift(n: Int) {
-  require n >= 0
-  claim big.power(2, n) == 1 << n
-}
-
-// A mantissa that was shifted and rounded up still covers the number, if its exponent grew as much.
-proof fn covers_after_shift(n: Int, exponent: Int, shifted: Int, places: Int, new_exponent: Int) {
-  require exponent >= 0, places >= 0, new_exponent >= exponent + places
-  require shifted >= 0, shifted * (1 << places) >= n
-  claim shifted * (1 << new_exponent) >= n * (1 << exponent)
-
-  prove 1 << new_exponent >= 1 << (exponent + places)
 }
