@@ -60,8 +60,9 @@ pub fn Bound.at_most(size: big.Nat) -> Bound {
   }
 
   exponent = max(size.bit_length() - precision, 0)
-  top = size.shr(exponent).to_u64() else panic("only the top 31 bits are left")
   proof power_is_shift(exponent)
+  proof top_bits_fit(size.value(), size.bit_length(), exponent)
+  top = size.shr(exponent).to_u64() else panic("only the top 31 bits are left")
   below = Bound { exponent, mantissa: Int(top) }
   prove every other: Bound {
     other.value() <= below.value() or other.value() > size.value()

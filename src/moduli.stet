@@ -1,5 +1,5 @@
 // The machine's moduli, one for each lane, and the range of numbers that they can represent.
-part conversion
+part conversion, proofs/factors
 
 import big
 import ./bound { Bound }
@@ -42,6 +42,8 @@ pub spec fn product_of(values: [Modulus]) -> Int {
 
 pub fn Moduli.new(values: [Modulus]) -> Moduli {
   require values.size > 0
+  claim never panics except ["deep recursion"]
+  claim terminates
   claim if succeeds { result.values == values }
   claim if fails {
     any later in 0..values.size {
@@ -62,6 +64,7 @@ pub fn Moduli.new(values: [Modulus]) -> Moduli {
     }
 
     // A modulus is coprime to all those before it exactly when their product has an inverse.
+    proof product_is_coprime(values[..lane], modulus)
     inverse = inverse_of(remainder_of(product, modulus), modulus)
       else fail shared_factor(values[..lane], modulus)
     prove every earlier in 0..lane { are_coprime(values[earlier], modulus) } by {
@@ -109,6 +112,9 @@ fn remainder_of(n: big.Nat, modulus: Modulus) -> Int {
 fn inverse_of(n: Int, modulus: Modulus) -> Int? {
   require 0 <= n < modulus
   claim if result is some(inverse) { 0 <= inverse < modulus and inverse * n % modulus == 1 }
+  claim if result is none { not are_coprime(n, modulus) }
+  claim never panics
+  claim terminates
 
   var larger: Int = modulus, smaller = n, larger_multiple = 0, smaller_multiple = 1
   spec var larger_wraps = 1
@@ -120,6 +126,16 @@ fn inverse_of(n: Int, modulus: Modulus) -> Int? {
     // The same goes for the smaller one.
     invariant smaller == smaller_multiple * n + smaller_wraps * modulus
 
+    // What divides both remainders divides the two numbers that they started as.
+    invariant 0 <= smaller < larger <= modulus
+    invariant if are_coprime(n, modulus) { are_coprime(larger, smaller) }
+
+    // The multiples alternate in sign, and never outgrow the modulus.
+    invariant larger_multiple <= 0 < smaller_multiple or smaller_multiple < 0 < larger_multiple
+    invariant (smaller_multiple * larger - larger_multiple * smaller).abs() == modulus
+    invariant -modulus <= larger_multiple <= modulus and -modulus <= smaller_multiple <= modulus
+
+    proof step_keeps_coprime(larger, smaller)
     quotient = larger / smaller
     spec next_wraps = larger_wraps - quotient * smaller_wraps
     spec larger_wraps = smaller_wraps
@@ -129,6 +145,7 @@ fn inverse_of(n: Int, modulus: Modulus) -> Int? {
       (smaller_multiple, larger_multiple - quotient * smaller_multiple)
   }
 
+  prove larger == 1 or not are_coprime(larger, 0) by { prove larger % larger == 0 }
   if larger != 1 { return none }
   inverse = larger_multiple.floor_mod(modulus)
   spec wraps = -larger_wraps - larger_multiple.floor_div(modulus) * n
@@ -137,46 +154,16 @@ fn inverse_of(n: Int, modulus: Modulus) -> Int? {
 }
 
 fn shared_factor(earlier: [Modulus], second: Modulus) -> SharedFactor {
+  proved require any first in earlier { not are_coprime(first, second) }
   claim earlier.has(result.first) and result.second == second
   claim result.factor > 1 and result.first % result.factor == 0 and second % result.factor == 0
 
-  for first in earlier {
+  for at, first in earlier {
+    invariant every passed in earlier[..at] { are_coprime(passed, second) }
+
     factor = Int(first).gcd(second)
     if factor > 1 { return SharedFactor { first, second, factor } }
   }
 
   panic("a prime that divides a product divides one of its factors")
-}
-
-proof fn divides_multiple(divisor: Int, n: Int, times: Int) {
-  require divisor > 0, n >= 0, times >= 0, n % divisor == 0
-  claim n * times % divisor == 0
-}
-
-proof fn coprime_by_inverse(product: Int, inverse: Int, earlier: Modulus, modulus: Modulus) {
-  require product >= 0, inverse >= 0, product % earlier == 0
-  require inverse * (product % modulus) % modulus == 1
-  claim are_coprime(earlier, modulus)
-
-  spec times = inverse * (product / earlier)
-  spec wraps = inverse * (product / modulus) + inverse * (product % modulus) / modulus
-
-  // The inverse gives two multiples that are 1 apart.
-  prove earlier * times == modulus * wraps + 1
-  prove every factor: Int {
-    factor <= 1 or earlier % factor != 0 or modulus % factor != 0
-  } by {
-    not_both_multiples(factor, earlier, times, modulus, wraps)
-  }
-}
-
-// No factor divides two numbers whose multiples are 1 apart.
-proof fn not_both_multiples(factor: Int, a: Int, a_times: Int, b: Int, b_times: Int) {
-  require a >= 0, a_times >= 0, b >= 0, b_times >= 0, a * a_times == b * b_times + 1
-  claim factor <= 1 or a % factor != 0 or b % factor != 0
-
-  if factor > 1 and a % factor == 0 and b % factor == 0 {
-    divides_multiple(factor, a, a_times)
-    divides_multiple(factor, b, b_times)
-  }
 }

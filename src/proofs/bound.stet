@@ -6,6 +6,18 @@ proof fn power_is_shift(n: Int) {
   claim big.power(2, n) == 1 << n
 }
 
+proof fn top_bits_fit(size: Int, bits: Int, exponent: Int) {
+  require bits >= 0, exponent == max(bits - precision, 0)
+  require 0 <= size < big.power(2, bits), bits == 0 or big.power(2, bits - 1) <= size
+  claim size / (1 << exponent) < 1 << precision
+  claim exponent == 0 or size / (1 << exponent) >= smallest_full
+
+  power_is_shift(bits)
+  if bits > 0 { power_is_shift(bits - 1) }
+  shift_of_sum(exponent, precision)
+  shift_of_sum(exponent, precision - 1)
+}
+
 // A size can be rounded up to whole units of 2^exponent first, if it has 31 bits above them.
 proof fn rounds_alike(size: Int, units: Int, exponent: Int) {
   require exponent >= 0, (units - 1) * (1 << exponent) < size <= units * (1 << exponent)
