@@ -29,6 +29,16 @@ pub type Moduli {
     every earlier in 0..later { are_coprime(@values[earlier], @values[later]) }
   }
 
+  // No lanes are trusted with two numbers that are as far apart as their product, which is where
+  // their remainders repeat.
+  claim every lane, limit in @limits { 2 * limit.value() < product_of(@values[..lane + 1]) }
+
+  // The limit is as high as it can be: a bound only passes it by being out of range.
+  claim every bound: Bound {
+    (bound.value() > @limits[@limits.size - 1].value())
+      == (2 * bound.value() >= product_of(@values))
+  }
+
 pub spec fn are_coprime(a: Int, b: Int) -> Bool {
   every factor: Int { factor <= 1 or a % factor != 0 or b % factor != 0 }
 }
@@ -58,7 +68,12 @@ pub fn Moduli.new(values: [Modulus]) -> Moduli {
   var product = big.Nat.from_u64(1), inverses = List<u32>(), limits = List<Bound>()
   for lane, modulus in values {
     invariant product.value() == product_of(values[..lane])
-    invariant limits.size == lane and (lane == 0 or 2 * limits[lane - 1].value() < product.value())
+    invariant limits.size == lane
+    invariant every at, limit in limits { 2 * limit.value() < product_of(values[..at + 1]) }
+    invariant every bound: Bound {
+      lane == 0 or bound.value() <= limits[lane - 1].value() or 2 * bound.value() >= product.value()
+    }
+
     invariant every later in 0..lane {
       every earlier in 0..later { are_coprime(values[earlier], values[later]) }
     }
@@ -81,12 +96,21 @@ pub fn Moduli.new(values: [Modulus]) -> Moduli {
 }
 
 // Returns the largest bound that a register may have.
-pub fn Moduli.limit(self) -> Bound { @limits[@limits.size - 1] }
+pub fn Moduli.limit(self) -> Bound {
+  claim every bound: Bound {
+    (bound.value() <= result.value()) == @has_room_for(bound.value())
+  }
+
+  @limits[@limits.size - 1]
+}
+
+// The range is every number whose size is less than half of the moduli's product.
+pub spec fn Moduli.has_room_for(self, size: Int) -> Bool { 2 * size < product_of(@values) }
 
 // The range is symmetric. With an even product, half of it has the same remainders as its
 // negation, so neither is in the range.
 fn largest_size(product: big.Nat) -> big.Nat {
-  claim 2 * result.value() < product.value()
+  claim 2 * result.value() < product.value() <= 2 * result.value() + 2
 
   below = product.checked_sub(big.Nat.from_u64(1)) else panic("a product of moduli isn't 0")
   below.shr(1)
