@@ -4,17 +4,39 @@ part of moduli
 // Writes one block for each group of lanes.
 pub simd fn Moduli.split(self, number: big.Integer, edit blocks: [Block]) {
   require blocks.size == @groups.size
+  claim @holds(blocks, number.value())
 
+  limbs = number.magnitude.limbs
   blocks.fill([0; group_size])
-  for limb in reverse number.magnitude.limbs {
+  for place, limb in reverse limbs {
+    invariant @holds(blocks, big.limbs_value(limbs[place..]))
+
+    spec above = big.limbs_value(limbs[place + 1..])
+    spec total = big.limbs_value(limbs[place..])
+    proof big.value_split_at_limb(limbs, place)
     for index, group in @groups {
+      invariant every at, each in @groups {
+        each.holds(blocks[at], if at < index { total } else { above })
+      }
+
       upper = group.append_word(blocks[index], u32(limb >> 32))
+      prove group.holds(upper, Whole { value: above }.value * (1 << 32) + (limb >> 32))
       blocks[index] = group.append_word(upper, u32.wrap(limb))
+      prove group.holds(
+        blocks[index],
+        Whole { value: above * (1 << 32) + (limb >> 32) }.value * (1 << 32) + u32.wrap(limb),
+      )
     }
   }
 
   if number.negative {
+    spec size = number.magnitude.value()
     for index, group in @groups {
+      invariant every at, each in @groups {
+        each.holds(blocks[at], if at < index { -size } else { size })
+      }
+
+      proof group.subtracts([0; group_size], blocks[index], 0, size)
       blocks[index] = group.subtract([0; group_size], blocks[index])
     }
   }

@@ -3,6 +3,9 @@
 // No lane divides or looks at its neighbor, so each loop here becomes a few vector instructions.
 // The wrapping operators keep overflow tests out of those loops, and the claims say that the
 // answers are exact.
+part proofs/lanes
+
+import ./residues { Whole, residue }
 
 pub const group_size = 8
 const word_radix = 1 << 32
@@ -30,8 +33,16 @@ pub spec fn Group.is_reduced(self, block: Block) -> Bool {
   every lane in 0..group_size { block[lane] < @moduli[lane] }
 }
 
+// Whether the block is the number's remainders.
+pub spec fn Group.holds(self, block: Block, number: Int) -> Bool {
+  opaque
+
+  every lane in 0..group_size { block[lane] == residue(number, @moduli[lane]) }
+}
+
 pub fn Group.new(moduli: Block) -> Group {
   require moduli.all(modulus => 2 <= modulus <= max_modulus)
+  claim result.moduli == moduli
 
   var high = [u32(0); group_size], low = [u32(0); group_size], word_base = [u32(0); group_size]
   for lane, modulus in moduli {
@@ -82,9 +93,27 @@ pub inline fn Group.multiply(self, a: Block, b: Block) -> Block {
 
 // Returns the remainders of a * 2^32 + word.
 pub inline fn Group.append_word(self, a: Block, word: u32) -> Block {
+  claim every n: Whole {
+    if @holds(a, n.value) { @holds(result, n.value * word_radix + word) }
+  }
+
   var reduced = [u32(0); group_size]
   for lane in 0..group_size {
+    invariant every done in 0..lane { reduced[done] == word % @moduli[done] }
+
+    proof high_half(@moduli[lane], @reciprocals_high[lane], @reciprocals_low[lane])
     reduced[lane] = word_mod(word, @moduli[lane], @reciprocals_high[lane])
+  }
+
+  proof @holds_plain(reduced, word)
+  proof @holds_plain(@word_base, word_radix)
+  prove every n: Whole {
+    if @holds(a, n.value) {
+      @holds(@add(@multiply(a, @word_base), reduced), n.value * word_radix + word)
+    }
+  } by {
+    @multiplies(a, @word_base, n.value, word_radix)
+    @adds(@multiply(a, @word_base), reduced, n.value * word_radix, word)
   }
 
   @add(@multiply(a, @word_base), reduced)

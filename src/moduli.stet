@@ -4,6 +4,7 @@ part conversion, proofs/factors
 import big
 import ./bound { Bound }
 import ./lanes { Block, Group, group_size, max_modulus }
+import ./residues { Whole, residue }
 
 pub type Modulus = Int where 2 <= it <= max_modulus
 
@@ -25,6 +26,8 @@ pub type Moduli {
   limits: List<Bound>,
 }
   claim @limits.size == @values.size > 0
+  claim @groups.size == (@values.size + group_size - 1) / group_size
+  claim every index, group in @groups { is_group_at(group, @values, index) }
   claim every later in 0..@values.size {
     every earlier in 0..later { are_coprime(@values[earlier], @values[later]) }
   }
@@ -41,6 +44,12 @@ pub type Moduli {
 
 pub spec fn are_coprime(a: Int, b: Int) -> Bool {
   every factor: Int { factor <= 1 or a % factor != 0 or b % factor != 0 }
+}
+
+// Whether the blocks are the number's remainders, in every lane.
+pub spec fn Moduli.holds(self, blocks: [Block], number: Int) -> Bool {
+  blocks.size == @groups.size
+    and every index, group in @groups { group.holds(blocks[index], number) }
 }
 
 pub spec fn product_of(values: [Modulus]) -> Int {
@@ -116,7 +125,15 @@ fn largest_size(product: big.Nat) -> big.Nat {
   below.shr(1)
 }
 
+spec fn is_group_at(group: Group, values: [Modulus], index: Int) -> Bool {
+  values.size > 0 and index >= 0 and every lane in 0..group_size {
+    group.moduli[lane] == values[min(index * group_size + lane, values.size - 1)]
+  }
+}
+
 fn group_at(values: [Modulus], index: Int) -> Group {
+  claim is_group_at(result, values, index)
+
   var moduli: Block = [0; group_size]
   for lane in 0..group_size {
     moduli[lane] = u32(values[min(index * group_size + lane, values.size - 1)])

@@ -1,0 +1,71 @@
+// The arithmetic of remainders, for proofs about numbers of any size and either sign.
+
+// An integer with no limit on its size.
+pub spec data Whole { value: Int }
+
+// The remainder that a lane keeps, which isn't negative even if the number is.
+pub spec fn residue(n: Int, modulus: Int) -> Int {
+  opaque
+
+  require modulus > 0
+  claim 0 <= result < modulus
+  claim if 0 <= n < modulus { result == n }
+
+  n - wraps(n, modulus) * modulus
+}
+
+// How many times the modulus goes into n, rounded down.
+pub spec fn wraps(n: Int, modulus: Int) -> Int {
+  require modulus > 0
+  claim 0 <= n - result * modulus < modulus
+
+  if n % modulus < 0 { n / modulus - 1 } else { n / modulus }
+}
+
+pub proof fn splits(n: Int, modulus: Int) {
+  require modulus > 0
+  claim n == wraps(n, modulus) * modulus + residue(n, modulus)
+}
+
+// A number has the same residue as any other that's a multiple of the modulus away.
+pub proof fn differs_by_multiple(n: Int, other: Int, times: Int, modulus: Int) {
+  require modulus > 0, other >= 0, n == times * modulus + other
+  claim residue(n, modulus) == other % modulus
+
+  splits(n, modulus)
+  spec extra = wraps(n, modulus) - times
+  prove other == extra * modulus + residue(n, modulus)
+  division_is_unique(other, modulus, extra, residue(n, modulus))
+}
+
+pub proof fn of_sum(a: Int, b: Int, modulus: Int) {
+  require modulus > 0
+  claim residue(a + b, modulus) == (residue(a, modulus) + residue(b, modulus)) % modulus
+
+  splits(a, modulus)
+  splits(b, modulus)
+  spec times = wraps(a, modulus) + wraps(b, modulus)
+  differs_by_multiple(a + b, residue(a, modulus) + residue(b, modulus), times, modulus)
+}
+
+pub proof fn of_difference(a: Int, b: Int, modulus: Int) {
+  require modulus > 0
+  claim residue(a - b, modulus) == (residue(a, modulus) + modulus - residue(b, modulus)) % modulus
+
+  splits(a, modulus)
+  splits(b, modulus)
+  spec times = wraps(a, modulus) - wraps(b, modulus) - 1
+  differs_by_multiple(a - b, residue(a, modulus) + modulus - residue(b, modulus), times, modulus)
+}
+
+// `left` is either a or its residue, since a lane can multiply by a factor that isn't reduced.
+pub proof fn of_product(a: Int, left: Int, b: Int, modulus: Int) {
+  require modulus > 0, left >= 0, left == a or left == residue(a, modulus)
+  claim residue(a * b, modulus) == left * residue(b, modulus) % modulus
+
+  splits(a, modulus)
+  splits(b, modulus)
+  spec times = if left == a { 0 } else { wraps(a, modulus) * b }
+  prove a * b == times * modulus + left * b
+  differs_by_multiple(a * b, left * residue(b, modulus), times + left * wraps(b, modulus), modulus)
+}
