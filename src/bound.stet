@@ -17,6 +17,8 @@ pub type Bound { exponent: Size, mantissa: Mantissa }
 
 pub spec fn Bound.value(self) -> Int { @mantissa * (1 << @exponent) }
 
+pub spec fn Bound.covers(self, number: Int) -> Bool { -@value() <= number <= @value() }
+
 // Rounds a size up to 31 significant bits. Every bound is exactly this, and never looser.
 pub spec fn rounded_up(size: Int) -> Int {
   opaque

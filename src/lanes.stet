@@ -121,6 +121,7 @@ pub inline fn Group.append_word(self, a: Block, word: u32) -> Block {
 
 pub inline fn Group.multiply_in(self, lane: Int, a: u32, b: u32) -> u32 {
   require 0 <= lane < group_size
+  claim if a <= max_modulus and b < @moduli[lane] { result == a * b % @moduli[lane] }
 
   multiply_mod(a, b, @moduli[lane], @reciprocals_high[lane], @reciprocals_low[lane])
 }

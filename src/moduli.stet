@@ -1,5 +1,5 @@
 // The machine's moduli, one for each lane, and the range of numbers that they can represent.
-part conversion, proofs/factors
+part conversion, proofs/digits, proofs/factors
 
 import big
 import ./bound { Bound }
@@ -28,6 +28,8 @@ pub type Moduli {
   claim @limits.size == @values.size > 0
   claim @groups.size == (@values.size + group_size - 1) / group_size
   claim every index, group in @groups { is_group_at(group, @values, index) }
+  claim @inverses.size == @values.size
+  claim every lane, inverse in @inverses { is_inverse_at(inverse, @values, lane) }
   claim every later in 0..@values.size {
     every earlier in 0..later { are_coprime(@values[earlier], @values[later]) }
   }
@@ -77,7 +79,8 @@ pub fn Moduli.new(values: [Modulus]) -> Moduli {
   var product = big.Nat.from_u64(1), inverses = List<u32>(), limits = List<Bound>()
   for lane, modulus in values {
     invariant product.value() == product_of(values[..lane])
-    invariant limits.size == lane
+    invariant limits.size == lane and inverses.size == lane
+    invariant every at, inverse in inverses { is_inverse_at(inverse, values, at) }
     invariant every at, limit in limits { 2 * limit.value() < product_of(values[..at + 1]) }
     invariant every bound: Bound {
       lane == 0 or bound.value() <= limits[lane - 1].value() or 2 * bound.value() >= product.value()
@@ -140,6 +143,12 @@ fn group_at(values: [Modulus], index: Int) -> Group {
   }
 
   Group(moduli)
+}
+
+spec fn is_inverse_at(inverse: Int, values: [Modulus], lane: Int) -> Bool {
+  0 <= lane < values.size
+    and 0 <= inverse < values[lane]
+    and inverse * (product_of(values[..lane]) % values[lane]) % values[lane] == 1
 }
 
 fn remainder_of(n: big.Nat, modulus: Modulus) -> Int {

@@ -69,3 +69,39 @@ pub proof fn of_product(a: Int, left: Int, b: Int, modulus: Int) {
   prove a * b == times * modulus + left * b
   differs_by_multiple(a * b, left * residue(b, modulus), times + left * wraps(b, modulus), modulus)
 }
+
+// A number that's less than half the modulus in size can be read from its residue.
+pub proof fn near_zero(n: Int, modulus: Int) {
+  require -modulus < 2 * n < modulus
+  claim residue(n, modulus) == if n < 0 { n + modulus } else { n }
+
+  if n < 0 { differs_by_multiple(n, n + modulus, -1, modulus) }
+}
+
+// This is a step of Garner's algorithm. What's left over of n is a multiple of the unit, and the
+// unit's inverse shows which multiple, as far as one more modulus can tell.
+pub proof fn next_digit(n: Int, unit: Int, inverse: Int, modulus: Int) {
+  require unit > 0, modulus > 0, inverse >= 0, inverse * (unit % modulus) % modulus == 1
+
+  spec digit = residue(n - residue(n, unit), modulus) * inverse % modulus
+  claim residue(n, modulus * unit) == residue(n, unit) + digit * unit
+
+  spec units = wraps(n, unit)
+  splits(n, unit)
+  splits(units, modulus)
+  inverse_undoes(units, unit, inverse, modulus)
+  prove digit == residue(units, modulus)
+  mul_monotonic(digit + 1, modulus, unit)
+  differs_by_multiple(n, residue(n, unit) + digit * unit, wraps(units, modulus), modulus * unit)
+}
+
+proof fn inverse_undoes(n: Int, factor: Int, inverse: Int, modulus: Int) {
+  require factor > 0, modulus > 0, inverse >= 0, inverse * (factor % modulus) % modulus == 1
+  claim residue(n * factor, modulus) * inverse % modulus == residue(n, modulus)
+
+  differs_by_multiple(factor, factor, 0, modulus)
+  of_product(inverse, inverse, factor, modulus)
+  of_product(inverse, inverse, n * factor, modulus)
+  of_product(n, residue(n, modulus), inverse * factor, modulus)
+  prove inverse * (n * factor) == n * (inverse * factor)
+}

@@ -1,0 +1,73 @@
+// Lemmas about mixed-radix digits.
+part of moduli
+
+proof fn one_more_radix(radixes: [Modulus], lane: Int) {
+  require 0 <= lane < radixes.size
+  claim product_of(radixes[..lane + 1]) == product_of(radixes[..lane]) * radixes[lane]
+}
+
+proof fn ignores_later_digits(a: [u32], b: [u32], radixes: [Modulus], count: Int) {
+  require 0 <= count <= radixes.size, a.size == radixes.size, b.size == radixes.size
+  require every lane in 0..count { a[lane] == b[lane] }
+  decreases count
+  claim value_below(a, radixes, count) == value_below(b, radixes, count)
+
+  if count > 0 { ignores_later_digits(a, b, radixes, count - 1) }
+}
+
+proof fn complements_add_up(a: [u32], b: [u32], radixes: [Modulus], count: Int) {
+  require 0 <= count <= radixes.size, a.size == radixes.size, b.size == radixes.size
+  require every lane, radix in radixes { a[lane] + b[lane] == radix - 1 }
+  decreases count
+  claim value_below(a, radixes, count) + value_below(b, radixes, count)
+    == product_of(radixes[..count]) - 1
+
+  if count > 0 {
+    complements_add_up(a, b, radixes, count - 1)
+    one_more_radix(radixes, count - 1)
+    multiply_both_sides(
+      a[count - 1] + b[count - 1],
+      radixes[count - 1] - 1,
+      product_of(radixes[..count - 1]),
+    )
+  }
+}
+
+proof fn stays_below_product(digits: [u32], radixes: [Modulus], count: Int) {
+  require are_digits(digits, radixes), 0 <= count <= radixes.size
+  decreases count
+  claim 0 <= value_below(digits, radixes, count) < product_of(radixes[..count])
+
+  if count > 0 {
+    stays_below_product(digits, radixes, count - 1)
+    one_more_radix(radixes, count - 1)
+    mul_monotonic(digits[count - 1] + 1, radixes[count - 1], product_of(radixes[..count - 1]))
+  }
+}
+
+// A digit settles which half a number is in, unless it's its own complement.
+proof fn top_digit_decides(digits: [u32], radixes: [Modulus], lane: Int) {
+  require are_digits(digits, radixes), 0 <= lane < radixes.size
+
+  spec lead = 2 * digits[lane] + 1 - radixes[lane]
+  spec with_it = 2 * value_below(digits, radixes, lane + 1) - product_of(radixes[..lane + 1])
+  spec without = 2 * value_below(digits, radixes, lane) - product_of(radixes[..lane])
+  claim if lead == 0 { with_it == without } else { (with_it >= 0) == (lead > 0) }
+
+  stays_below_product(digits, radixes, lane)
+  one_more_radix(radixes, lane)
+  prove with_it == without + lead * product_of(radixes[..lane])
+}
+
+// This is a step of Horner's rule, where `above` is the value of the digits above the pair.
+proof fn pair_of_digits(digits: [u32], radixes: [Modulus], low: Int, above: Int) {
+  require digits.size == radixes.size, 0 <= low, low + 2 <= radixes.size
+
+  spec next =
+    above * (radixes[low] * radixes[low + 1]) + digits[low + 1] * radixes[low] + digits[low]
+  claim value_below(digits, radixes, low + 2) + product_of(radixes[..low + 2]) * above
+    == value_below(digits, radixes, low) + product_of(radixes[..low]) * next
+
+  one_more_radix(radixes, low)
+  one_more_radix(radixes, low + 1)
+}
