@@ -1,11 +1,15 @@
 // Every number that the machine holds, as its remainders and a bound on its size.
 //
 // The registers are the first slots. Constants and memory cells get slots after those.
+part proofs/slots
+
 import big
-import ./bound { Bound }
+import ./bound { Bound, rounds_within }
 import ./lanes { Block, Group, group_size }
 import ./moduli { Moduli }
+import ./plain { Number, exactly }
 import ./program { Register, register_count }
+import ./residues { Whole, residue }
 
 pub type Slot = u32
 
@@ -28,10 +32,23 @@ pub type Bank {
   pub readonly peak: Bound,
   latches: List<Latch>,
   pub readonly reconstructions: Int,
+  // The true integer that each slot stands for.
+  pub readonly numbers: ProofOnly<List<Number>>,
 }
   claim @bounds.size > zero_slot and @latches.size == register_count
-  claim @blocks.size == @bounds.size * @moduli.groups.size
+  claim @blocks.size == @bounds.size * @moduli.groups.size and @numbers.size == @bounds.size
   claim @peak.value() <= @moduli.limit().value()
+  claim @numbers[zero_slot] == exactly(0)
+
+  // Each slot has its number's remainders, and a bound that covers the number.
+  claim every slot, number in @numbers { slot_holds(@moduli, @blocks, slot, number.value) }
+  claim every slot, number in @numbers {
+    @bounds[slot].value() == number.bound and @bounds[slot].covers(number.value)
+  }
+
+  // No register ever holds a number that might have wrapped around.
+  claim every register in 0..register_count { @moduli.has_room_for(@bounds[register].value()) }
+  claim every latch in @latches { latch.remainders.is_empty() or is_sound(latch, @moduli) }
 
   // A register that's been paid for stays so until its remainders change.
   claim every method {
@@ -43,78 +60,153 @@ pub type Bank {
     }
   }
 
+  claim every method {
+    identical(@moduli, old @moduli) and @numbers.size >= old @numbers.size
+  }
+
+spec fn slot_holds(moduli: Moduli, blocks: [Block], slot: Int, number: Int) -> Bool {
+  opaque
+
+  width = moduli.groups.size
+  0 <= slot * width <= blocks.size - width
+    and moduli.holds(blocks[slot * width..slot * width + width], number)
+}
+
+spec fn is_sound(latch: Latch, moduli: Moduli) -> Bool {
+  moduli.holds(latch.remainders, latch.value.value())
+    and latch.bound.value() == exactly(latch.value.value()).bound
+    and moduli.has_room_for(latch.bound.value())
+}
+
+// Whether the only change since `before` is that the slot now has the number.
+pub spec fn Bank.wrote(self, before: Bank, slot: Int, number: Number) -> Bool {
+  0 <= slot < before.numbers.size
+    and @numbers == before.numbers.with_item_at(slot, number)
+    and @reconstructions == before.reconstructions
+    and @latches == before.latches
+}
+
 pub fn Bank.new(take moduli: Moduli) -> Bank {
+  claim identical(result.moduli, moduli) and result.reconstructions == 0
+  claim result.numbers.size == zero_slot + 1
+    and every number in result.numbers { number == exactly(0) }
+
   slot_count = Int(zero_slot) + 1
   empty = Latch { remainders: [], value: big.Integer.from_int(0), bound: Bound.zero() }
+  blocks = List.filled(slot_count * moduli.groups.size, [u32(0); group_size])
+  prove every slot in 0..slot_count { slot_holds(moduli, blocks, slot, 0) } by {
+    starts_at_zero(moduli, blocks, slot)
+  }
+
   Bank {
-    blocks: List.filled(slot_count * moduli.groups.size, [u32(0); group_size]),
+    blocks,
     bounds: List.filled(slot_count, Bound.zero()),
     peak: Bound.zero(),
     latches: List.filled(register_count, empty),
     reconstructions: 0,
+    numbers: proof_only(range_list(0, slot_count).map(_ => exactly(0))),
     moduli,
   }
 }
 
 // Returns a new slot that holds the number. If that's out of range, copying it will fail.
 pub fn Bank.allocate(edit self, number: big.Integer) -> Slot {
+  claim result == old @numbers.size and @numbers == old @numbers + [exactly(number.value())]
+  claim @reconstructions == old @reconstructions and @latches == old @latches
+
   slot = u32(@bounds.size)
   start = @blocks.size
   @blocks.grow_by(@moduli.groups.size, [0; group_size])
   @moduli.split(number, edit @blocks[start..])
+  proof writes_one_slot(@moduli, old @blocks, @blocks, @numbers, slot, number.value())
   @bounds.push(Bound.at_least(number.magnitude))
+  @numbers = proof_only(@numbers + [exactly(number.value())])
   slot
 }
 
 pub fn Bank.assign(edit self, to: Register, number: big.Integer) fails OutOfRange {
-  @set_bound(to, Bound.at_least(number.magnitude))
+  spec exact = exactly(number.value())
+  claim if succeeds { @wrote(old self, to, exact) }
+  claim succeeds == @moduli.has_room_for(exact.bound)
+  claim if fails OutOfRange(excess) {
+    excess.bound.value() == exact.bound and identical(self, old self)
+  }
+
+  bound = Bound.at_least(number.magnitude)
+  @admit(bound)
   start = @start_of(to)
   @moduli.split(number, edit @blocks[start..start + @moduli.groups.size])
+  proof writes_one_slot(@moduli, old @blocks, @blocks, @numbers, to, number.value())
+  @bounds[to] = bound
+  @numbers = proof_only(@numbers.with_item_at(to, exact))
 }
 
 pub inline fn Bank.move(edit self, to: Slot, from: Slot) fails OutOfRange {
-  @set_bound(to, @bounds[from])
-  @combine(to, from, from, (_, block, _) => block)
+  proved require to < @numbers.size, to != zero_slot, from < @numbers.size
+  spec copied = old @numbers[from]
+  claim if succeeds { @wrote(old self, to, copied) }
+  claim succeeds == @moduli.has_room_for(copied.bound)
+  claim if fails OutOfRange(excess) {
+    excess.bound.value() == copied.bound and identical(self, old self)
+  }
+
+  proof @reads(from)
+  @combine(to, from, from, @bounds[from], proof_only(copied), (_, block, _) => block)
 }
 
 pub inline fn Bank.add(edit self, to: Register, a: Slot, b: Slot) fails OutOfRange {
-  claim fails == (old @bounds[a].plus(@bounds[b]).value() > @moduli.limit().value())
-  claim if succeeds {
-    @bounds[to].value() >= old @bounds[a].value() + old @bounds[b].value()
+  proved require a < @numbers.size, b < @numbers.size
+  spec sum = old @numbers[a].plus(@numbers[b])
+  claim if succeeds { @wrote(old self, to, sum) }
+  claim succeeds == @moduli.has_room_for(sum.bound)
+  claim if fails OutOfRange(excess) {
+    excess.bound.value() == sum.bound and identical(self, old self)
   }
 
   claim @reconstructions == old @reconstructions and @latches == old @latches
 
-  @set_bound(to, @bounds[a].plus(@bounds[b]))
-  @combine(to, a, b, (group, x, y) => group.add(x, y))
+  proof @lanes_agree(a, b)
+  @combine(to, a, b, @bounds[a].plus(@bounds[b]), proof_only(sum), (group, x, y) => group.add(x, y))
 }
 
 pub inline fn Bank.subtract(edit self, to: Register, a: Slot, b: Slot) fails OutOfRange {
-  claim fails == (old @bounds[a].plus(@bounds[b]).value() > @moduli.limit().value())
-  claim if succeeds {
-    @bounds[to].value() >= old @bounds[a].value() + old @bounds[b].value()
+  proved require a < @numbers.size, b < @numbers.size
+  spec difference = old @numbers[a].minus(@numbers[b])
+  claim if succeeds { @wrote(old self, to, difference) }
+  claim succeeds == @moduli.has_room_for(difference.bound)
+  claim if fails OutOfRange(excess) {
+    excess.bound.value() == difference.bound and identical(self, old self)
   }
 
   claim @reconstructions == old @reconstructions and @latches == old @latches
 
-  @set_bound(to, @bounds[a].plus(@bounds[b]))
-  @combine(to, a, b, (group, x, y) => group.subtract(x, y))
+  proof @lanes_agree(a, b)
+  bound = @bounds[a].plus(@bounds[b])
+  @combine(to, a, b, bound, proof_only(difference), (group, x, y) => group.subtract(x, y))
 }
 
 pub inline fn Bank.multiply(edit self, to: Register, a: Slot, b: Slot) fails OutOfRange {
-  claim fails == (old @bounds[a].times(@bounds[b]).value() > @moduli.limit().value())
-  claim if succeeds {
-    @bounds[to].value() >= old @bounds[a].value() * old @bounds[b].value()
+  proved require a < @numbers.size, b < @numbers.size
+  spec product = old @numbers[a].times(@numbers[b])
+  claim if succeeds { @wrote(old self, to, product) }
+  claim succeeds == @moduli.has_room_for(product.bound)
+  claim if fails OutOfRange(excess) {
+    excess.bound.value() == product.bound and identical(self, old self)
   }
 
   claim @reconstructions == old @reconstructions and @latches == old @latches
 
-  @set_bound(to, @bounds[a].times(@bounds[b]))
-  @combine(to, a, b, (group, x, y) => group.multiply(x, y))
+  proof @lanes_agree(a, b)
+  proof product_is_covered(@numbers[a], @numbers[b])
+  bound = @bounds[a].times(@bounds[b])
+  @combine(to, a, b, bound, proof_only(product), (group, x, y) => group.multiply(x, y))
 }
 
 // Two numbers in the range are equal exactly when their remainders are.
 pub inline fn Bank.is_equal(self, a: Register, b: Register) -> Bool {
+  claim result == (@numbers[a].value == @numbers[b].value)
+
+  proof @moduli.tells_apart(@blocks_of(a), @blocks_of(b), @numbers[a].value, @numbers[b].value)
   @blocks_of(a) == @blocks_of(b)
 }
 
@@ -147,6 +239,7 @@ pub fn Bank.divide(edit self, a: Register, b: Register) -> big.Division? {
 pub fn Bank.whole_number(edit self, register: Register) -> big.Integer {
   claim if (old self).is_latched(register) { @reconstructions == old @reconstructions }
   claim @is_latched(register)
+  claim result.value() == old @numbers[register].value
 
   @reconstruct(register)
   @latches[register].value
@@ -158,19 +251,33 @@ pub fn Bank.reconstruct(edit self, register: Register) {
     == old @reconstructions + if (old self).is_latched(register) { 0 } else { 1 }
   claim @is_latched(register) and @blocks == old @blocks
   claim every other: Register { other == register or @latches[other] == old @latches[other] }
+  spec true_value = old @numbers[register].value
+  claim @latches[register].value.value() == true_value
+  claim @numbers == (old @numbers).with_item_at(register, exactly(true_value))
 
+  proof @latch_is_current(register)
+  proof rounds_within(max(true_value, -true_value), @bounds[register])
   if not @is_latched(register) {
     value = @moduli.reconstruct(@blocks_of(register), @bounds[register])
+    prove value.value() == Whole { value: true_value }.value
     bound = Bound.at_least(value.magnitude)
     @latches[register] = Latch { remainders: copy @blocks_of(register), value, bound }
     @reconstructions += 1
   }
 
   @bounds[register] = @latches[register].bound
+  @numbers = proof_only(@numbers.with_item_at(register, exactly(true_value)))
 }
 
 // Returns one remainder for each modulus.
 pub fn Bank.remainders(self, slot: Slot) -> List<u32> {
+  proved require slot < @numbers.size
+  claim result.size == @moduli.values.size
+  claim every lane, modulus in @moduli.values {
+    result[lane] == residue(@numbers[slot].value, modulus)
+  }
+
+  proof @reads(slot)
   blocks = @blocks_of(slot)
   List.filled_by(@moduli.values.size, lane => blocks[lane / group_size][lane % group_size])
 }
@@ -179,27 +286,54 @@ fn Bank.is_latched(self, register: Register) -> Bool {
   @latches[register].remainders == @blocks_of(register)
 }
 
-// Every result gets its bound here, before any of its lanes is written.
-inline fn Bank.set_bound(edit self, slot: Slot, bound: Bound) fails OutOfRange {
+// Every result's bound is checked here, before anything is written.
+inline fn Bank.admit(edit self, bound: Bound) fails OutOfRange {
   if bound.exceeds(@peak) {
     if bound.exceeds(@moduli.limit()) { fail OutOfRange { bound } }
     @peak = bound
   }
-
-  @bounds[slot] = bound
 }
 
+// Writes the bound, and the remainders that the operation makes of those in slots a and b.
 inline fn Bank.combine(
   edit self,
   to: Slot,
   a: Slot,
   b: Slot,
+  bound: Bound,
+  number: ProofOnly<Number>,
   operation: fn(Group, Block, Block) -> Block,
-) {
+) fails OutOfRange {
+  proved require to < @numbers.size, to != zero_slot, a < @numbers.size, b < @numbers.size
+  proved require bound.value() == number.bound and bound.covers(number.value)
+  proved require every index, group in @moduli.groups {
+    group.holds(operation(group, @blocks_of(a)[index], @blocks_of(b)[index]), number.value)
+  }
+
+  claim if succeeds { @wrote(old self, to, number) }
+  claim succeeds == @moduli.has_room_for(number.bound)
+  claim if fails OutOfRange(excess) { excess.bound == bound and identical(self, old self) }
+
+  @admit(bound)
   (to_start, a_start, b_start) = (@start_of(to), @start_of(a), @start_of(b))
+  proof slots_are_apart(to, a, @moduli.groups.size)
+  proof slots_are_apart(to, b, @moduli.groups.size)
   for index, group in @moduli.groups {
+    invariant @blocks.size == old @blocks.size
+    invariant every at, block in @blocks {
+      if to_start <= at < to_start + index {
+        @moduli.groups[at - to_start].holds(block, number.value)
+      } else {
+        block == (old @blocks)[at]
+      }
+    }
+
     @blocks[to_start + index] = operation(group, @blocks[a_start + index], @blocks[b_start + index])
   }
+
+  proof writes_one_slot(@moduli, old @blocks, @blocks, @numbers, to, number.value)
+  @bounds[to] = bound
+  @numbers = proof_only(@numbers.with_item_at(to, number))
 }
 
 inline fn Bank.blocks_of(self, slot: Slot) -> [Block] {

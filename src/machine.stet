@@ -42,6 +42,8 @@ pub type Machine {
   // A cell only gets a slot of its own when it's first stored to.
   cell_slots: List<Slot> = [],
 }
+  claim every slot in @constant_slots { slot < @bank.numbers.size }
+  claim every slot in @cell_slots { zero_slot <= slot < @bank.numbers.size }
 
 pub fn Machine.new(take program: Program, take moduli: Moduli) -> Machine {
   var bank = Bank(moduli), constant_slots = List<Slot>()
@@ -144,6 +146,8 @@ inline fn Machine.slot_to_load(self, address: i32) -> Slot {
 }
 
 inline fn Machine.slot_to_store(edit self, address: i32) -> Slot {
+  claim if succeeds { zero_slot < result < @bank.numbers.size }
+
   if @slot_to_load(address) == zero_slot {
     @cell_slots.grow_to(address + 1, zero_slot)
     @cell_slots[address] = @bank.allocate(big.Integer.from_int(0))

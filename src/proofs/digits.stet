@@ -71,3 +71,41 @@ proof fn pair_of_digits(digits: [u32], radixes: [Modulus], low: Int, above: Int)
   one_more_radix(radixes, low)
   one_more_radix(radixes, low + 1)
 }
+
+// This is the Chinese remainder theorem. Two numbers in the range are equal exactly when their
+// remainders are.
+pub proof fn Moduli.tells_apart(self, a: [Block], b: [Block], x: Int, y: Int) {
+  require @holds(a, x), @holds(b, y), @has_room_for(max(x, -x)), @has_room_for(max(y, -y))
+  claim (a == b) == (x == y)
+
+  if x == y {
+    prove every index, group in @groups { a[index] == b[index] } by {
+      unfold group.holds(a[index], x)
+      unfold group.holds(b[index], y)
+    }
+  } else if a == b {
+    @lanes_settle(a, x, y, @values.size)
+    residues.near_zero(x, product_of(@values))
+    residues.near_zero(y, product_of(@values))
+  }
+}
+
+// The first few lanes settle a number's residue under their product.
+proof fn Moduli.lanes_settle(self, blocks: [Block], x: Int, y: Int, count: Int) {
+  require @holds(blocks, x), @holds(blocks, y), 0 <= count <= @values.size
+  decreases count
+  claim residue(x, product_of(@values[..count])) == residue(y, product_of(@values[..count]))
+
+  if count > 0 {
+    spec lane = count - 1
+    spec (unit, modulus) = (product_of(@values[..lane]), @values[lane])
+    @lanes_settle(blocks, x, y, lane)
+    one_more_radix(@values, lane)
+    prove @groups[lane / group_size].moduli[lane % group_size] == modulus
+    prove residue(x, modulus) == blocks[lane / group_size][lane % group_size] == residue(y, modulus)
+    residues.of_difference(x, residue(x, unit), modulus)
+    residues.of_difference(y, residue(y, unit), modulus)
+    residues.next_digit(x, unit, @inverses[lane], modulus)
+    residues.next_digit(y, unit, @inverses[lane], modulus)
+  }
+}
