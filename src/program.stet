@@ -60,6 +60,18 @@ pub type Program {
   pub readonly instructions: List<Instruction>,
   pub readonly constants: List<big.Integer>,
 }
+  claim every instruction in @instructions {
+    is_well_formed(instruction, @instructions.size, @constants.size)
+  }
+
+// Whether the instruction's jump stays in the program, its constant exists and its word fits.
+pub spec fn is_well_formed(instruction: Instruction, count: Int, constant_count: Int) -> Bool {
+  match instruction.op {
+    :jmp | :jeq | :jne | :jlt | :jle | :xjlt => 0 <= instruction.immediate <= count
+    :set => 0 <= instruction.immediate < constant_count
+    else => i32.min_value() <= instruction.immediate <= i32.max_value()
+  }
+}
 
 pub table Flaw   | message: Str {
   not_a_program  | "it doesn't begin with RAP1, so it may need to be assembled"
@@ -78,12 +90,18 @@ pub Malformed is Shown {
 
 // Checks the whole program, so that nothing runs if any part of it is malformed.
 pub fn Program.decode(bytes: [u8]) -> Program fails Malformed {
+  claim never panics
+  claim terminates
+
   if not bytes.starts_with(magic) { fail Malformed { offset: 0, flaw: :not_a_program } }
   var input = cursor.new(bytes), instructions = List<Instruction>(), constants = List<big.Integer>()
   {
     _ = input.bytes(magic.size)
     count = input.le32()
-    for _ in 0..count {
+    for done in 0..count {
+      invariant instructions.size == done
+      invariant every each in instructions { is_well_formed(each, count, constants.size) }
+
       instructions.push(decode_instruction(edit input, count, edit constants))
     }
   } catch cursor.Error(_) {
@@ -102,12 +120,22 @@ fn decode_instruction(
   count: u32,
   edit constants: List<big.Integer>,
 ) -> Instruction {
+  claim constants.size >= old constants.size
+  claim if succeeds { is_well_formed(result, count, constants.size) }
+
   start = input.position()
   code = input.u8()
   op = Op.all.first_where(each => each.code == code)
     else fail Malformed { offset: start, flaw: :unknown_opcode }
   var instruction = Instruction { op }
   for position, operand in op.operands {
+    invariant instruction.op == op and constants.size >= old constants.size
+    invariant if position == op.operands.size {
+      is_well_formed(instruction, count, constants.size)
+    } else {
+      instruction.immediate == 0
+    }
+
     offset = input.position()
     match operand {
       :number | :index => {
