@@ -7,7 +7,7 @@ import big
 import ./bound { Bound, rounds_within }
 import ./lanes { Block, Group, group_size }
 import ./moduli { Moduli }
-import ./plain { Number, exactly }
+import ./plain { Number, Registers, exactly, quotient }
 import ./program { Register, register_count }
 import ./residues { Whole, residue }
 
@@ -78,16 +78,42 @@ spec fn is_sound(latch: Latch, moduli: Moduli) -> Bool {
     and moduli.has_room_for(latch.bound.value())
 }
 
+pub spec fn Bank.registers(self) -> Registers {
+  Registers {
+    numbers: @numbers[..register_count],
+    paid_for: paid_for(@latches),
+    reconstructions: @reconstructions,
+  }
+}
+
+spec fn paid_for(latches: [Latch]) -> [Int?] {
+  latches.map(latch => if latch.remainders.is_empty() { none } else { some(latch.value.value()) })
+}
+
+// Whether only the registers have changed since `before`, and they're now these.
+pub spec fn Bank.became(self, before: Bank, registers: Registers) -> Bool {
+  @registers() == registers
+    and @numbers.size == before.numbers.size
+    and every slot in register_count..@numbers.size { @numbers[slot] == before.numbers[slot] }
+}
+
 // Whether the only change since `before` is that the slot now has the number.
 pub spec fn Bank.wrote(self, before: Bank, slot: Int, number: Number) -> Bool {
   0 <= slot < before.numbers.size
     and @numbers == before.numbers.with_item_at(slot, number)
     and @reconstructions == before.reconstructions
     and @latches == before.latches
+    and @registers()
+      == if slot < register_count {
+        before.registers().with_number(u8(slot), number)
+      } else {
+        before.registers()
+      }
 }
 
 pub fn Bank.new(take moduli: Moduli) -> Bank {
   claim identical(result.moduli, moduli) and result.reconstructions == 0
+  claim every paid in result.registers().paid_for { paid is none }
   claim result.numbers.size == zero_slot + 1
     and every number in result.numbers { number == exactly(0) }
 
@@ -113,6 +139,7 @@ pub fn Bank.new(take moduli: Moduli) -> Bank {
 pub fn Bank.allocate(edit self, number: big.Integer) -> Slot {
   claim result == old @numbers.size and @numbers == old @numbers + [exactly(number.value())]
   claim @reconstructions == old @reconstructions and @latches == old @latches
+  claim @registers() == (old self).registers()
 
   slot = u32(@bounds.size)
   start = @blocks.size
@@ -217,6 +244,10 @@ pub fn Bank.compare(edit self, a: Register, b: Register) -> Int {
   }
 
   claim @is_latched(a) and @is_latched(b)
+  claim @became(old self, (old self).registers().reconstructed(a).reconstructed(b))
+  spec x = old @numbers[a].value
+  spec y = old @numbers[b].value
+  claim result == if x < y { -1 } else if x == y { 0 } else { 1 }
 
   @reconstruct(a)
   @reconstruct(b)
@@ -230,15 +261,25 @@ pub fn Bank.divide(edit self, a: Register, b: Register) -> big.Division? {
   }
 
   claim @is_latched(a) and @is_latched(b)
+  claim @became(old self, (old self).registers().reconstructed(a).reconstructed(b))
+  spec x = old @numbers[a].value
+  spec y = old @numbers[b].value
+  claim (result is none) == (y == 0)
+  claim if result is some(answer) {
+    answer.quotient.value() == quotient(x, y) and answer.remainder.value() == x - quotient(x, y) * y
+  }
 
   @reconstruct(a)
   @reconstruct(b)
-  @latches[a].value.div_rem_floor(@latches[b].value)
+  division = @latches[a].value.div_rem_floor(@latches[b].value)
+  proof if division is some(answer) { floor_is_unique(x, y, answer.quotient.value()) }
+  division
 }
 
 pub fn Bank.whole_number(edit self, register: Register) -> big.Integer {
   claim if (old self).is_latched(register) { @reconstructions == old @reconstructions }
   claim @is_latched(register)
+  claim @became(old self, (old self).registers().reconstructed(register))
   claim result.value() == old @numbers[register].value
 
   @reconstruct(register)
@@ -254,6 +295,7 @@ pub fn Bank.reconstruct(edit self, register: Register) {
   spec true_value = old @numbers[register].value
   claim @latches[register].value.value() == true_value
   claim @numbers == (old @numbers).with_item_at(register, exactly(true_value))
+  claim @became(old self, (old self).registers().reconstructed(register))
 
   proof @latch_is_current(register)
   proof rounds_within(max(true_value, -true_value), @bounds[register])

@@ -2,7 +2,8 @@
 import big
 import ./bank { Bank, OutOfRange, Slot, zero_slot }
 import ./bound { Bound }
-import ./moduli { Moduli }
+import ./moduli { Moduli, product_of }
+import ./plain { Number, Processor, Setup, Stop, exactly }
 import ./program { Program, Register, register_count }
 
 pub const cell_count = 1 << 20
@@ -41,13 +42,94 @@ pub type Machine {
   constant_slots: List<Slot>,
   // A cell only gets a slot of its own when it's first stored to.
   cell_slots: List<Slot> = [],
+  // The number at each address that's been stored to.
+  cells: ProofOnly<SpecMap<Int, Number>> = proof_only(SpecMap<Int, Number>()),
 }
-  claim every slot in @constant_slots { slot < @bank.numbers.size }
-  claim every slot in @cell_slots { zero_slot <= slot < @bank.numbers.size }
+  claim holds_constants(@bank.numbers, @constant_slots, @program.constants)
+  claim holds_cells(@bank.numbers, @cell_slots, @cells, zero_slot + @constant_slots.size)
+
+// The constants have the slots that follow the zero slot.
+spec fn holds_constants(numbers: [Number], slots: [Slot], constants: [big.Integer]) -> Bool {
+  slots.size == constants.size
+    and zero_slot + slots.size < numbers.size
+    and every at, slot in slots {
+      slot == zero_slot + 1 + at and numbers[slot] == exactly(constants[at].value())
+    }
+}
+
+// Each cell that's been stored to has a slot to itself, after those that are reserved.
+spec fn holds_cells(
+  numbers: [Number],
+  slots: [Slot],
+  cells: SpecMap<Int, Number>,
+  reserved: Int,
+) -> Bool {
+  (every address in slots.size..cell_count { not cells.has(address) })
+    and every address, slot in slots {
+      if slot == zero_slot {
+        not cells.has(address)
+      } else {
+        reserved < slot < numbers.size
+          and cells.get(address) == numbers[slot]
+          and every earlier in 0..address { slots[earlier] != slot }
+      }
+    }
+}
+
+// The plain processor that the machine stands for.
+pub spec fn Machine.plain(self) -> Processor {
+  Processor {
+    setup: setup_of(@program, @bank.moduli),
+    registers: @bank.registers(),
+    indexes: @indexes,
+    cells: @cells,
+    at: @at,
+    lane_cycles: @lane_cycles,
+  }
+}
+
+spec fn setup_of(program: Program, moduli: Moduli) -> Setup {
+  Setup {
+    instructions: program.instructions,
+    constants: program.constants.map(constant => constant.value()),
+    lane_count: moduli.values.size,
+    product: product_of(moduli.values),
+  }
+}
+
+spec fn Pause.plain(self) -> Stop {
+  match self {
+    :halted => :halted
+    :printed(number) => :printed(number.value())
+    :wants_input => :wants_input
+    :out_of_steps => :out_of_steps
+  }
+}
+
+spec fn Trap.plain(self) -> Stop {
+  match self {
+    :out_of_range(bound, _) => :out_of_range(bound.value())
+    :division_by_zero => :division_by_zero
+    :bad_address(address) => :bad_address(address)
+    :index_overflow => :index_overflow
+    :no_more_input => :no_more_input
+  }
+}
 
 pub fn Machine.new(take program: Program, take moduli: Moduli) -> Machine {
+  claim result.plain().setup == setup_of(program, moduli) and result.plain().is_at_start()
+
+  spec given = moduli
   var bank = Bank(moduli), constant_slots = List<Slot>()
-  for constant in program.constants { constant_slots.push(bank.allocate(constant)) }
+  spec start = bank.registers()
+  for done, constant in program.constants {
+    invariant identical(bank.moduli, given) and bank.registers() == start
+    invariant bank.numbers.size == zero_slot + 1 + done
+    invariant holds_constants(bank.numbers, constant_slots, program.constants[..done])
+
+    constant_slots.push(bank.allocate(constant))
+  }
+
   Machine { program, bank, constant_slots }
 }
 
@@ -56,16 +138,31 @@ pub fn Machine.new(take program: Program, take moduli: Moduli) -> Machine {
 pub fn Machine.cycles_per_reconstruction(self) -> Int { @lane_count() * @lane_count() }
 
 pub fn Machine.reconstruction_cycles(self) -> Int {
+  spec lanes = @plain().setup.lane_count
+  claim result == @plain().registers.reconstructions * lanes * lanes
+
   @bank.reconstructions * @cycles_per_reconstruction()
 }
 
 // Runs until the program halts, prints or wants input, or for `max_steps` instructions.
 pub fn Machine.run(edit self, max_steps: Size) -> Pause fails Trap {
+  spec outcome = (old self).plain().run(max_steps)
+  claim identical(@plain(), outcome.state)
+  claim if succeeds { result.plain() == outcome.stop }
+  claim if fails Trap(trap) { trap.plain() == outcome.stop }
+
   @run_steps(max_steps) catch OutOfRange(excess) { fail @range_trap(excess) }
 }
 
 // Completes the `input` instruction at which `run` paused. Pass none if the input has ended.
 pub fn Machine.give_input(edit self, number: big.Integer?) fails Trap {
+  spec register = old @program.instructions[@at].registers[0]
+  spec outcome =
+    (old self).plain().receive(register, if number is some(n) { some(n.value()) } else { none })
+  claim identical(@plain(), outcome.state)
+  claim if succeeds { outcome.stop is :out_of_steps }
+  claim if fails Trap(trap) { trap.plain() == outcome.stop }
+
   instruction = @program.instructions[@at]
   if instruction.op is not :input { panic("the machine isn't waiting for input") }
   @assign(instruction.registers[0], number else fail Trap.no_more_input) catch OutOfRange(excess) {
@@ -76,49 +173,69 @@ pub fn Machine.give_input(edit self, number: big.Integer?) fails Trap {
 }
 
 simd fn Machine.run_steps(edit self, max_steps: Size) -> Pause {
-  for _ in 0..max_steps {
-    instruction = @program.instructions.get(@at) else return :halted
-    [a, b, c] = instruction.registers
-    immediate = instruction.immediate
-    var next = @at + 1
-    match instruction.op {
-      :halt => next = @program.instructions.size
-      :set => @bank.move(a, @constant_slots[immediate])
-      :mov => @bank.move(a, b)
-      :add => @bank.add(a, b, c)
-      :sub => @bank.subtract(a, b, c)
-      :mul => @bank.multiply(a, b, c)
-      :neg => @bank.subtract(a, zero_slot, b)
-      :load => @bank.move(a, @slot_to_load(@indexes[b]))
-      :store => {
-        slot = @slot_to_store(@indexes[b])
-        @bank.move(slot, a)
-      }
-      :input => return :wants_input
-      :jmp => next = immediate
-      :jeq => if @bank.is_equal(a, b) { next = immediate }
-      :jne => if not @bank.is_equal(a, b) { next = immediate }
-      :print => {
-        number = @bank.whole_number(a)
-        @complete(next)
-        return :printed(number)
-      }
-      :jlt => if @bank.compare(a, b) < 0 { next = immediate }
-      :jle => if @bank.compare(a, b) <= 0 { next = immediate }
-      :div => @assign(a, @divide(b, c).quotient)
-      :mod => @assign(a, @divide(b, c).remainder)
-      :tighten => @bank.reconstruct(a)
-      :xget => @indexes[a] = to_index(@bank.whole_number(b).to_int() else fail Trap.index_overflow)
-      :xset => @indexes[a] = i32(immediate)
-      :xadd => @indexes[a] = to_index(Int(@indexes[b]) + @indexes[c])
-      :xaddi => @indexes[a] = to_index(@indexes[b] + immediate)
-      :xmul => @indexes[a] = to_index(Int(@indexes[b]) * @indexes[c])
-      :xjlt => if @indexes[a] < @indexes[b] { next = immediate }
-    }
+  spec outcome = (old self).plain().run(max_steps)
+  claim identical(@plain(), outcome.state)
+  claim if succeeds { result.plain() == outcome.stop }
+  claim if fails Trap(trap) { trap.plain() == outcome.stop }
+  claim if fails OutOfRange(excess) { outcome.stop == :out_of_range(excess.bound.value()) }
 
-    @complete(next)
+  for done in 0..max_steps {
+    invariant identical(@plain().run(max_steps - done), outcome)
+
+    proof unfold @plain().run(max_steps - done)
+    pause = @step()
+    if pause is not :out_of_steps { return pause }
   }
 
+  :out_of_steps
+}
+
+// Runs one instruction. The run can go on if this returns `out_of_steps`.
+inline fn Machine.step(edit self) -> Pause {
+  spec outcome = (old self).plain().step()
+  claim identical(@plain(), outcome.state)
+  claim if succeeds { result.plain() == outcome.stop }
+  claim if fails Trap(trap) { trap.plain() == outcome.stop }
+  claim if fails OutOfRange(excess) { outcome.stop == :out_of_range(excess.bound.value()) }
+
+  proof unfold @plain().step()
+  instruction = @program.instructions.get(@at) else return :halted
+  [a, b, c] = instruction.registers
+  immediate = instruction.immediate
+  var next = @at + 1
+  match instruction.op {
+    :halt => next = @program.instructions.size
+    :set => @bank.move(a, @constant_slots[immediate])
+    :mov => @bank.move(a, b)
+    :add => @bank.add(a, b, c)
+    :sub => @bank.subtract(a, b, c)
+    :mul => @bank.multiply(a, b, c)
+    :neg => @bank.subtract(a, zero_slot, b)
+    :load => @bank.move(a, @slot_to_load(@indexes[b]))
+    :store => @store(@indexes[b], a)
+    :input => return :wants_input
+    :jmp => next = immediate
+    :jeq => if @bank.is_equal(a, b) { next = immediate }
+    :jne => if not @bank.is_equal(a, b) { next = immediate }
+    :print => {
+      number = @bank.whole_number(a)
+      @complete(next)
+      return :printed(number)
+    }
+    :jlt => if @bank.compare(a, b) < 0 { next = immediate }
+    :jle => if @bank.compare(a, b) <= 0 { next = immediate }
+    :div => @assign(a, @divide(b, c).quotient)
+    :mod => @assign(a, @divide(b, c).remainder)
+    :tighten => @bank.reconstruct(a)
+    :xget => @indexes[a] = to_index(@bank.whole_number(b).to_int() else fail Trap.index_overflow)
+    :xset => @indexes[a] = i32(immediate)
+    :xadd => @indexes[a] = to_index(Int(@indexes[b]) + @indexes[c])
+    :xaddi => @indexes[a] = to_index(@indexes[b] + immediate)
+    :xmul => @indexes[a] = to_index(Int(@indexes[b]) * @indexes[c])
+    :xjlt => if @indexes[a] < @indexes[b] { next = immediate }
+  }
+
+  @complete(next)
   :out_of_steps
 }
 
@@ -145,15 +262,27 @@ inline fn Machine.slot_to_load(self, address: i32) -> Slot {
   if address < @cell_slots.size { @cell_slots[address] } else { zero_slot }
 }
 
-inline fn Machine.slot_to_store(edit self, address: i32) -> Slot {
-  claim if succeeds { zero_slot < result < @bank.numbers.size }
+inline fn Machine.store(edit self, address: i32, from: Register) {
+  spec before = (old self).plain()
+  claim succeeds == (0 <= address < cell_count)
+  claim if succeeds {
+    identical(@plain(), Processor {
+      ..before,
+      cells: before.cells.with_entry(address, before.registers.numbers[from]),
+    })
+  }
+
+  claim if fails {
+    fails Trap.bad_address(address) and identical(@plain(), before)
+  }
 
   if @slot_to_load(address) == zero_slot {
     @cell_slots.grow_to(address + 1, zero_slot)
     @cell_slots[address] = @bank.allocate(big.Integer.from_int(0))
   }
 
-  @cell_slots[address]
+  @bank.move(@cell_slots[address], from)
+  @cells = proof_only(@cells.with_entry(address, @bank.numbers[from]))
 }
 
 fn Machine.range_trap(self, excess: OutOfRange) -> Trap {

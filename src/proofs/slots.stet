@@ -90,3 +90,11 @@ proof fn Bank.latch_is_current(self, register: Register) {
     )
   }
 }
+
+proof fn floor_is_unique(a: Int, b: Int, times: Int) {
+  require 0 <= a - times * b < b or b < a - times * b <= 0
+  claim times == quotient(a, b)
+
+  spec gap = (times - quotient(a, b)) * b
+  prove -max(b, -b) < gap < max(b, -b)
+}
