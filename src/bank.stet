@@ -358,6 +358,7 @@ inline fn Bank.combine(
 
   @admit(bound)
   (to_start, a_start, b_start) = (@start_of(to), @start_of(a), @start_of(b))
+  @bounds[to] = bound
   proof slots_are_apart(to, a, @moduli.groups.size)
   proof slots_are_apart(to, b, @moduli.groups.size)
   for index, group in @moduli.groups {
@@ -374,7 +375,6 @@ inline fn Bank.combine(
   }
 
   proof writes_one_slot(@moduli, old @blocks, @blocks, @numbers, to, number.value)
-  @bounds[to] = bound
   @numbers = proof_only(@numbers.with_item_at(to, number))
 }
 
