@@ -1,5 +1,7 @@
 // What the processor does, said with whole numbers and no remainders. Only proofs use this, and
 // machine.stet is proved to do just what it says.
+part rules
+
 import ./bound { rounded_up }
 import ./program { Instruction, Register, register_count }
 import ./residues { wraps }
@@ -51,6 +53,17 @@ pub spec fn Registers.reconstructed(self, register: Register) -> Registers {
     numbers: @numbers.with_item_at(register, exactly(value)),
     paid_for: @paid_for.with_item_at(register, some(value)),
     reconstructions: @reconstructions + if @is_paid(register) { 0 } else { 1 },
+  }
+}
+
+spec fn Registers.after_reconstructing(self, instruction: Instruction) -> Registers {
+  [a, b, c] = instruction.registers
+  match instruction.op {
+    :print | :tighten => @reconstructed(a)
+    :xget => @reconstructed(b)
+    :jlt | :jle => @reconstructed(a).reconstructed(b)
+    :div | :mod => @reconstructed(b).reconstructed(c)
+    else => self
   }
 }
 
@@ -110,18 +123,11 @@ pub spec fn Processor.step(self) -> Outcome {
   opaque
 
   instruction = @setup.instructions.get(@at) else return @stop(:halted)
-  [a, b, c] = instruction.registers
 
   // An instruction pays for its reconstructions first, even if it goes on to trap.
-  registers = match instruction.op {
-    :print | :tighten => @registers.reconstructed(a)
-    :xget => @registers.reconstructed(b)
-    :jlt | :jle => @registers.reconstructed(a).reconstructed(b)
-    :div | :mod => @registers.reconstructed(b).reconstructed(c)
-    else => @registers
-  }
-
-  Processor { ..self, registers }.carry_out(instruction)
+  Processor { ..self, registers: @registers.after_reconstructing(instruction) }.carry_out(
+    instruction
+  )
 }
 
 // Completes an `input` instruction that names the register.
