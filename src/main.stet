@@ -91,6 +91,8 @@ fn parse_modulus(word: Str) -> Modulus? { Modulus.of(try word.to_int()) }
 
 // Reports the cycles however the run ends, and returns the exit code.
 fn run(edit machine: Machine, is_traced: Bool) -> u8 {
+  claim never uses Console except [run_to_end]
+
   var exit_code: u8 = 0
   run_to_end(edit machine, is_traced) catch e {
     exit_code = match e {
@@ -107,12 +109,30 @@ fn run(edit machine: Machine, is_traced: Bool) -> u8 {
 }
 
 fn run_to_end(edit machine: Machine, is_traced: Bool) {
+  // Each line of output is the number that the machine has just printed. None is left out or
+  // repeated.
+  claim before Console.print(line) {
+    last Machine.run returned pause
+      and pause is :printed(number)
+      and line == signed_decimal(number.value())
+  }
+
+  claim after Machine.run returned :printed(_) { Console.print called }
+  claim before Console.print(_) {
+    after Console.print(_) returned _ { Machine.run called }
+  }
+
+  claim never uses Console except [Console.print]
+
+  // Input is only given when the machine has asked for it.
+  claim before Machine.give_input { last Machine.run returned :wants_input }
+
   var numbers = Input(io.stdin())
   loop {
     (at, charged) = (machine.at, machine.reconstruction_cycles())
     match machine.run(if is_traced { 1 } else { 1 << 20 }) {
       :halted => return
-      :printed(number) => Console.print("{number}")
+      :printed(number) => Console.print(number.decimal())
       :wants_input => machine.give_input(numbers.next_integer())
       :out_of_steps => {}
     }
