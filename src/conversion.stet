@@ -45,6 +45,8 @@ pub simd fn Moduli.split(self, number: big.Integer, edit blocks: [Block]) {
 // Returns the one number within the bound that has these remainders.
 pub fn Moduli.reconstruct(self, blocks: [Block], bound: Bound) -> big.Integer {
   require blocks.size == @groups.size, not bound.exceeds(@limit())
+  proved require bound.value() <= @limit().value(), any n: Whole { @holds(blocks, n.value) }
+  claim never panics
   claim every n: Whole {
     if @holds(blocks, n.value) and bound.covers(n.value) { result.value() == n.value }
   }

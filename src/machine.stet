@@ -146,6 +146,18 @@ pub fn Machine.reconstruction_cycles(self) -> Int {
 
 // Runs until the program halts, prints or wants input, or for `max_steps` instructions.
 pub fn Machine.run(edit self, max_steps: Size) -> Pause fails Trap {
+  // The exceptions are where a count could overflow: of cycles, reconstructions, slots or a bound's
+  // bits. The recursion is big's, in dividing.
+  claim never panics except [
+    Machine.complete,
+    Machine.assign,
+    Bank.reconstruct,
+    Bank.allocate,
+    Bound.times,
+    bound.round_up,
+    "deep recursion",
+  ]
+
   spec outcome = (old self).plain().run(max_steps)
   claim identical(@plain(), outcome.state)
   claim if succeeds { result.plain() == outcome.stop }
