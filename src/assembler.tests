@@ -15,6 +15,43 @@ test "the bytes, worked by hand" {
     == ['R', 'A', 'P', '1', 2, 0, 0, 0, 0x01, 2, 2, 0, 0, 0, 0x00, 0x80, 0x20, 2]
 }
 
+// The assembler and the decoder share one table, so they'd still agree if it changed under a
+// program that's already been assembled.
+test "every instruction has the bytes that README.md gives" {
+  cases: List<(Str, List<u8>)> = [
+    ("halt", [0x00]),
+    ("set r1, -2", [0x01, 1, 1, 0, 0, 0, 0xfe]),
+    ("mov r1, r2", [0x02, 1, 2]),
+    ("add r1, r2, r3", [0x03, 1, 2, 3]),
+    ("sub r1, r2, r3", [0x04, 1, 2, 3]),
+    ("mul r1, r2, r3", [0x05, 1, 2, 3]),
+    ("neg r1, r2", [0x06, 1, 2]),
+    ("load r1, x2", [0x07, 1, 2]),
+    ("store r1, x2", [0x08, 1, 2]),
+    ("input r1", [0x09, 1]),
+    ("jmp 1", [0x10, 1, 0, 0, 0]),
+    ("jeq r1, r2, 1", [0x11, 1, 2, 1, 0, 0, 0]),
+    ("jne r1, r2, 1", [0x12, 1, 2, 1, 0, 0, 0]),
+    ("print r1", [0x20, 1]),
+    ("jlt r1, r2, 1", [0x21, 1, 2, 1, 0, 0, 0]),
+    ("jle r1, r2, 1", [0x22, 1, 2, 1, 0, 0, 0]),
+    ("div r1, r2, r3", [0x23, 1, 2, 3]),
+    ("mod r1, r2, r3", [0x24, 1, 2, 3]),
+    ("tighten r1", [0x25, 1]),
+    ("xget x1, r2", [0x26, 1, 2]),
+    ("xset x1, 258", [0x30, 1, 2, 1, 0, 0]),
+    ("xadd x1, x2, x3", [0x31, 1, 2, 3]),
+    ("xaddi x1, x2, -2", [0x32, 1, 2, 0xfe, 0xff, 0xff, 0xff]),
+    ("xmul x1, x2, x3", [0x33, 1, 2, 3]),
+    ("xjlt x1, x2, 1", [0x34, 1, 2, 1, 0, 0, 0]),
+  ]
+
+  expect cases.size == Op.all.size
+  for (line, bytes) in cases {
+    expect assemble(line)[8..] == bytes and listing(line) == [line]
+  }
+}
+
 test "labels, names, comments and spacing" {
   source = """
     ; a comment: with = signs
