@@ -95,6 +95,7 @@ pub fn Moduli.new(values: [Modulus]) -> Moduli {
     inverse = inverse_of(remainder_of(product, modulus), modulus)
       else fail shared_factor(values[..lane], modulus)
     prove every earlier in 0..lane { are_coprime(values[earlier], modulus) } by {
+      divides_product(values[..lane], earlier)
       coprime_by_inverse(product.value(), inverse, values[earlier], modulus)
     }
 

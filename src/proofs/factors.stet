@@ -6,6 +6,18 @@ proof fn divides_multiple(divisor: Int, n: Int, times: Int) {
   claim n * times % divisor == 0
 }
 
+proof fn divides_product(values: [Modulus], lane: Int) {
+  require 0 <= lane < values.size
+  decreases values.size
+  claim product_of(values) % values[lane] == 0
+
+  spec rest = values[..values.size - 1]
+  if lane < rest.size {
+    divides_product(rest, lane)
+    divides_multiple(values[lane], product_of(rest), values[rest.size])
+  }
+}
+
 proof fn coprime_by_inverse(product: Int, inverse: Int, earlier: Modulus, modulus: Modulus) {
   require product >= 0, inverse >= 0, product % earlier == 0
   require inverse * (product % modulus) % modulus == 1
