@@ -120,9 +120,6 @@ pub fn Bank.new(take moduli: Moduli) -> Bank {
   slot_count = Int(zero_slot) + 1
   empty = Latch { remainders: [], value: big.Integer.from_int(0), bound: Bound.zero() }
   blocks = List.filled(slot_count * moduli.groups.size, [u32(0); group_size])
-  prove every slot in 0..slot_count { slot_holds(moduli, blocks, slot, 0) } by {
-    starts_at_zero(moduli, blocks, slot)
-  }
 
   Bank {
     blocks,
@@ -177,7 +174,6 @@ pub inline fn Bank.move(edit self, to: Slot, from: Slot) fails OutOfRange {
     excess.bound.value() == copied.bound and identical(self, old self)
   }
 
-  proof @reads(from)
   @combine(to, from, from, @bounds[from], proof_only(copied), (_, block, _) => block)
 }
 
@@ -224,7 +220,6 @@ pub inline fn Bank.multiply(edit self, to: Register, a: Slot, b: Slot) fails Out
   claim @reconstructions == old @reconstructions and @latches == old @latches
 
   proof @lanes_agree(a, b)
-  proof product_is_covered(@numbers[a], @numbers[b])
   bound = @bounds[a].times(@bounds[b])
   @combine(to, a, b, bound, proof_only(product), (group, x, y) => group.multiply(x, y))
 }
@@ -359,15 +354,17 @@ inline fn Bank.combine(
   @admit(bound)
   (to_start, a_start, b_start) = (@start_of(to), @start_of(a), @start_of(b))
   @bounds[to] = bound
+
+  // The result's slot may be an operand's too, but it never partly overlaps one.
   proof slots_are_apart(to, a, @moduli.groups.size)
   proof slots_are_apart(to, b, @moduli.groups.size)
   for index, group in @moduli.groups {
-    invariant @blocks.size == old @blocks.size
+    // The blocks written so far hold the result, and no others have changed.
     invariant every at, block in @blocks {
       if to_start <= at < to_start + index {
         @moduli.groups[at - to_start].holds(block, number.value)
       } else {
-        block == (old @blocks)[at]
+        at < old @blocks.size and block == (old @blocks)[at]
       }
     }
 

@@ -100,7 +100,6 @@ pub inline fn Bound.times(self, other: Bound) -> Bound {
 
   product = @mantissa * other.mantissa
   proof shift_of_sum(@exponent, other.exponent)
-  prove @value() * other.value() == product * (1 << (@exponent + other.exponent))
   if product == 0 { Bound.zero() } else { round_up(product, @exponent + other.exponent) }
 }
 
@@ -114,7 +113,6 @@ inline fn round_up(n: Int, exponent: Size) -> Bound {
   excess = n.bit_width() - precision
   mantissa = shift_up(n, excess)
   proof rounds_alike(n, mantissa, excess)
-  proof shift_of_sum(exponent, excess)
   prove rounded_up(mantissa) == mantissa
   if mantissa == 1 << precision {
     return Bound { exponent: exponent + excess + 1, mantissa: smallest_full }

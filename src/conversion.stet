@@ -56,6 +56,8 @@ pub fn Moduli.reconstruct(self, blocks: [Block], bound: Bound) -> big.Integer {
   spec product = product_of(radixes)
   prove 2 * bound.value() < product
   var digits = @mixed_radix_digits(blocks, radixes.size)
+
+  // The lanes can't tell a negative number from that number plus their product, but the bound can.
   spec natural = value_of(digits, radixes)
   prove every n: Whole {
     if @holds(blocks, n.value) and bound.covers(n.value) {
@@ -69,14 +71,7 @@ pub fn Moduli.reconstruct(self, blocks: [Block], bound: Bound) -> big.Integer {
 
   // As in two's complement, the digits of a negative x are the complement of those of -x - 1.
   spec before = digits
-  for lane, radix in radixes {
-    invariant digits.size == radixes.size
-    invariant every at, digit in digits {
-      digit == if at < lane { radixes[at] - 1 - before[at] } else { before[at] }
-    }
-
-    digits[lane] = u32(radix - 1 - digits[lane])
-  }
+  for lane, radix in radixes { digits[lane] = u32(radix - 1 - digits[lane]) }
 
   proof complements_add_up(before, digits, radixes, radixes.size)
   from_digits(digits, radixes).to_integer().neg().sub_int(1)
@@ -121,11 +116,12 @@ simd fn Moduli.mixed_radix_digits(self, blocks: [Block], count: Size) -> List<u3
   var left_over = copy blocks[..group_count]
   var weights = List.filled(group_count, [u32(1); group_size])
   for lane in 0..count {
-    invariant digits.size == count and left_over.size == group_count and weights.size == group_count
+    // The next digit's weight is the product of the moduli before it.
     invariant every index in lane / group_size..group_count {
       @groups[index].holds(weights[index], product_of(radixes[..lane]))
     }
 
+    // The digits so far give the number's residue under that product.
     invariant every n: Whole {
       if @holds(blocks, n.value) {
         (every at in 0..lane { digits[at] < radixes[at] })
@@ -137,14 +133,11 @@ simd fn Moduli.mixed_radix_digits(self, blocks: [Block], count: Size) -> List<u3
     }
 
     spec (so_far, unit) = (value_below(digits, radixes, lane), product_of(radixes[..lane]))
-    spec earlier = digits
     (home, place) = (lane / group_size, lane % group_size)
     digit = @groups[home].multiply_in(place, left_over[home][place], @inverses[lane])
     digits[lane] = digit
     modulus = @groups[home].moduli[place]
     prove modulus == radixes[lane] and product_of(radixes[..lane + 1]) == modulus * unit
-    proof ignores_later_digits(earlier, digits, radixes, lane)
-    prove value_below(digits, radixes, lane + 1) == so_far + digit * unit
     prove every n: Whole {
       if @holds(blocks, n.value) {
         digit < modulus and so_far + digit * unit == residue(n.value, modulus * unit)
@@ -155,7 +148,6 @@ simd fn Moduli.mixed_radix_digits(self, blocks: [Block], count: Size) -> List<u3
     }
 
     for index in (lane + 1) / group_size..group_count {
-      invariant left_over.size == group_count and weights.size == group_count
       invariant every at in (lane + 1) / group_size..group_count {
         @groups[at].holds(weights[at], if at < index { modulus * unit } else { unit })
       }
@@ -236,7 +228,6 @@ fn from_digits(digits: [u32], radixes: [Modulus]) -> big.Nat {
 
     (low, high) = (2 * pair, 2 * pair + 1)
     radix = u64(radixes[low]) * u64(radixes[high])
-    proof pair_of_digits(digits, radixes, low, big.limbs_value(limbs))
     multiply_add(edit limbs, radix, u64(digits[high]) * u64(radixes[low]) + digits[low])
   }
 
@@ -252,7 +243,6 @@ fn multiply_add(edit limbs: List<u64>, factor: u64, addend: u64) {
     invariant big.limbs_value(limbs[..place]) + big.place_value(2 * place) * carry
       == big.limbs_value((old limbs)[..place]) * factor + addend
 
-    proof big.word_product_splits(limb, factor)
     proof big.prefix_value_step(old limbs, place)
     spec total = limb * factor + carry
     spec done = limbs[..place]
@@ -263,6 +253,5 @@ fn multiply_add(edit limbs: List<u64>, factor: u64, addend: u64) {
     limb = low
   }
 
-  proof big.value_after_push(limbs, carry)
   if carry != 0 { limbs.push(carry) }
 }

@@ -105,8 +105,6 @@ pub inline fn Group.append_word(self, a: Block, word: u32) -> Block {
     reduced[lane] = word_mod(word, @moduli[lane], @reciprocals_high[lane])
   }
 
-  proof @holds_plain(reduced, word)
-  proof @holds_plain(@word_base, word_radix)
   prove every n: Whole {
     if @holds(a, n.value) {
       @holds(@add(@multiply(a, @word_base), reduced), n.value * word_radix + word)
@@ -182,7 +180,6 @@ inline fn remainder_from(a: u32, b: u32, quotient: u32, modulus: u32) -> u32 {
 
   excess = a *% b -% quotient *% modulus
 
-  proof remainder_is_unique(a * b, quotient, modulus)
   reduce_once(excess, modulus)
 }
 
@@ -194,12 +191,6 @@ inline fn upper_product(a: u32, b: u32) -> u32 { u32((u64(a) * u64(b)) >> 32) }
 
 // If n is below the modulus, the subtraction wraps to something larger, so n is kept.
 inline fn reduce_once(n: u32, modulus: u32) -> u32 { min(n, n -% modulus) }
-
-pub proof fn remainder_is_unique(n: Int, quotient: Int, modulus: Int) {
-  claim if n >= 0 and 0 <= n - quotient * modulus < modulus {
-    n % modulus == n - quotient * modulus
-  }
-}
 
 // The fraction is less than 2 below 2^32 * b / modulus.
 proof fn fraction_is_close(b: u32, modulus: u32, high: u32, low: u32) {

@@ -119,13 +119,9 @@ spec fn Trap.plain(self) -> Stop {
 pub fn Machine.new(take program: Program, take moduli: Moduli) -> Machine {
   claim result.plain().setup == setup_of(program, moduli) and result.plain().is_at_start()
 
-  spec given = moduli
   var bank = Bank(moduli), constant_slots = List<Slot>()
-  spec start = bank.registers()
   for done, constant in program.constants {
-    invariant identical(bank.moduli, given) and bank.registers() == start
     invariant bank.numbers.size == zero_slot + 1 + done
-    invariant holds_constants(bank.numbers, constant_slots, program.constants[..done])
 
     constant_slots.push(bank.allocate(constant))
   }
@@ -194,7 +190,6 @@ simd fn Machine.run_steps(edit self, max_steps: Size) -> Pause {
   for done in 0..max_steps {
     invariant identical(@plain().run(max_steps - done), outcome)
 
-    proof unfold @plain().run(max_steps - done)
     pause = @step()
     if pause is not :out_of_steps { return pause }
   }

@@ -81,11 +81,11 @@ pub fn Moduli.new(values: [Modulus]) -> Moduli {
     invariant product.value() == product_of(values[..lane])
     invariant limits.size == lane and inverses.size == lane
     invariant every at, inverse in inverses { is_inverse_at(inverse, values, at) }
-    invariant every at, limit in limits { 2 * limit.value() < product_of(values[..at + 1]) }
     invariant every bound: Bound {
       lane == 0 or bound.value() <= limits[lane - 1].value() or 2 * bound.value() >= product.value()
     }
 
+    // The moduli that have been accepted share no factor.
     invariant every later in 0..lane {
       every earlier in 0..later { are_coprime(values[earlier], values[later]) }
     }
@@ -177,16 +177,15 @@ fn inverse_of(n: Int, modulus: Modulus) -> Int? {
     // The same goes for the smaller one.
     invariant smaller == smaller_multiple * n + smaller_wraps * modulus
 
-    // What divides both remainders divides the two numbers that they started as.
     invariant 0 <= smaller < larger <= modulus
+
+    // What divides both remainders divides the two numbers that they started as.
     invariant if are_coprime(n, modulus) { are_coprime(larger, smaller) }
 
     // The multiples alternate in sign, and never outgrow the modulus.
     invariant larger_multiple <= 0 < smaller_multiple or smaller_multiple < 0 < larger_multiple
     invariant (smaller_multiple * larger - larger_multiple * smaller).abs() == modulus
-    invariant -modulus <= larger_multiple <= modulus and -modulus <= smaller_multiple <= modulus
 
-    proof step_keeps_coprime(larger, smaller)
     quotient = larger / smaller
     spec next_wraps = larger_wraps - quotient * smaller_wraps
     spec larger_wraps = smaller_wraps
@@ -196,7 +195,6 @@ fn inverse_of(n: Int, modulus: Modulus) -> Int? {
       (smaller_multiple, larger_multiple - quotient * smaller_multiple)
   }
 
-  prove larger == 1 or not are_coprime(larger, 0) by { prove larger % larger == 0 }
   if larger != 1 { return none }
   inverse = larger_multiple.floor_mod(modulus)
   spec wraps = -larger_wraps - larger_multiple.floor_div(modulus) * n
@@ -209,9 +207,7 @@ fn shared_factor(earlier: [Modulus], second: Modulus) -> SharedFactor {
   claim earlier.has(result.first) and result.second == second
   claim result.factor > 1 and result.first % result.factor == 0 and second % result.factor == 0
 
-  for at, first in earlier {
-    invariant every passed in earlier[..at] { are_coprime(passed, second) }
-
+  for first in earlier {
     factor = Int(first).gcd(second)
     if factor > 1 { return SharedFactor { first, second, factor } }
   }

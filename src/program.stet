@@ -129,7 +129,6 @@ fn decode_instruction(
     else fail Malformed { offset: start, flaw: :unknown_opcode }
   var instruction = Instruction { op }
   for position, operand in op.operands {
-    invariant instruction.op == op and constants.size >= old constants.size
     invariant if position == op.operands.size {
       is_well_formed(instruction, count, constants.size)
     } else {

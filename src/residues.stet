@@ -22,60 +22,32 @@ pub spec fn wraps(n: Int, modulus: Int) -> Int {
   if n % modulus < 0 { n / modulus - 1 } else { n / modulus }
 }
 
-pub proof fn splits(n: Int, modulus: Int) {
-  require modulus > 0
-  claim n == wraps(n, modulus) * modulus + residue(n, modulus)
-}
-
 // A number has the same residue as any other that's a multiple of the modulus away.
 pub proof fn differs_by_multiple(n: Int, other: Int, times: Int, modulus: Int) {
   require modulus > 0, other >= 0, n == times * modulus + other
   claim residue(n, modulus) == other % modulus
-
-  splits(n, modulus)
-  spec extra = wraps(n, modulus) - times
-  prove other == extra * modulus + residue(n, modulus)
-  division_is_unique(other, modulus, extra, residue(n, modulus))
 }
 
 pub proof fn of_sum(a: Int, b: Int, modulus: Int) {
   require modulus > 0
   claim residue(a + b, modulus) == (residue(a, modulus) + residue(b, modulus)) % modulus
-
-  splits(a, modulus)
-  splits(b, modulus)
-  spec times = wraps(a, modulus) + wraps(b, modulus)
-  differs_by_multiple(a + b, residue(a, modulus) + residue(b, modulus), times, modulus)
 }
 
 pub proof fn of_difference(a: Int, b: Int, modulus: Int) {
   require modulus > 0
   claim residue(a - b, modulus) == (residue(a, modulus) + modulus - residue(b, modulus)) % modulus
-
-  splits(a, modulus)
-  splits(b, modulus)
-  spec times = wraps(a, modulus) - wraps(b, modulus) - 1
-  differs_by_multiple(a - b, residue(a, modulus) + modulus - residue(b, modulus), times, modulus)
 }
 
 // `left` is either a or its residue, since a lane can multiply by a factor that isn't reduced.
 pub proof fn of_product(a: Int, left: Int, b: Int, modulus: Int) {
   require modulus > 0, left >= 0, left == a or left == residue(a, modulus)
   claim residue(a * b, modulus) == left * residue(b, modulus) % modulus
-
-  splits(a, modulus)
-  splits(b, modulus)
-  spec times = if left == a { 0 } else { wraps(a, modulus) * b }
-  prove a * b == times * modulus + left * b
-  differs_by_multiple(a * b, left * residue(b, modulus), times + left * wraps(b, modulus), modulus)
 }
 
 // A number that's less than half the modulus in size can be read from its residue.
 pub proof fn near_zero(n: Int, modulus: Int) {
   require -modulus < 2 * n < modulus
   claim residue(n, modulus) == if n < 0 { n + modulus } else { n }
-
-  if n < 0 { differs_by_multiple(n, n + modulus, -1, modulus) }
 }
 
 // This is a step of Garner's algorithm. What's left over of n is a multiple of the unit, and the
@@ -87,21 +59,11 @@ pub proof fn next_digit(n: Int, unit: Int, inverse: Int, modulus: Int) {
   claim residue(n, modulus * unit) == residue(n, unit) + digit * unit
 
   spec units = wraps(n, unit)
-  splits(n, unit)
-  splits(units, modulus)
   inverse_undoes(units, unit, inverse, modulus)
-  prove digit == residue(units, modulus)
-  mul_monotonic(digit + 1, modulus, unit)
   differs_by_multiple(n, residue(n, unit) + digit * unit, wraps(units, modulus), modulus * unit)
 }
 
 proof fn inverse_undoes(n: Int, factor: Int, inverse: Int, modulus: Int) {
   require factor > 0, modulus > 0, inverse >= 0, inverse * (factor % modulus) % modulus == 1
   claim residue(n * factor, modulus) * inverse % modulus == residue(n, modulus)
-
-  differs_by_multiple(factor, factor, 0, modulus)
-  of_product(inverse, inverse, factor, modulus)
-  of_product(inverse, inverse, n * factor, modulus)
-  of_product(n, residue(n, modulus), inverse * factor, modulus)
-  prove inverse * (n * factor) == n * (inverse * factor)
 }

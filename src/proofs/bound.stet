@@ -12,10 +12,7 @@ proof fn top_bits_fit(size: Int, bits: Int, exponent: Int) {
   claim size / (1 << exponent) < 1 << precision
   claim exponent == 0 or size / (1 << exponent) >= smallest_full
 
-  power_is_shift(bits)
   if bits > 0 { power_is_shift(bits - 1) }
-  shift_of_sum(exponent, precision)
-  shift_of_sum(exponent, precision - 1)
 }
 
 // A size can be rounded up to whole units of 2^exponent first, if it has 31 bits above them.
@@ -25,11 +22,7 @@ proof fn rounds_alike(size: Int, units: Int, exponent: Int) {
   decreases exponent
   claim rounded_up(size) == rounded_up(units) * (1 << exponent)
 
-  if exponent > 0 {
-    prove 1 << exponent == 2 * (1 << (exponent - 1))
-    rounds_alike((size + 1) / 2, units, exponent - 1)
-    unfold rounded_up(size)
-  }
+  if exponent > 0 { rounds_alike((size + 1) / 2, units, exponent - 1) }
 }
 
 // Rounding the smaller bound up to the larger one's units doesn't change how their sum rounds.
@@ -41,12 +34,6 @@ proof fn sum_rounds_alike(large: Bound, small: Bound, gap: Int, aligned: Int) {
   claim rounded_up(large.value() + small.value()) == rounded_up(units * (1 << large.exponent))
 
   shift_of_sum(small.exponent, gap)
-  prove 1 << large.exponent >= 1 << (small.exponent + gap)
-  prove (aligned - 1) * (1 << large.exponent)
-      < small.value()
-      <= aligned * (1 << large.exponent) by {
-    cases gap == large.exponent - small.exponent
-  }
 
   rounds_alike(large.value() + small.value(), units, large.exponent)
   rounds_alike(units * (1 << large.exponent), units, large.exponent)
@@ -56,10 +43,6 @@ proof fn sum_rounds_alike(large: Bound, small: Bound, gap: Int, aligned: Int) {
 proof fn leaves_a_gap(bound: Bound, other: Bound) {
   claim other.value() <= bound.value()
     or other.value() >= (bound.mantissa + 1) * (1 << bound.exponent)
-
-  prove other.exceeds(bound) == (other.value() > bound.value())
-
-  if other.exponent > bound.exponent { prove 1 << other.exponent >= 2 * (1 << bound.exponent) }
 }
 
 // Returns the place of the last bit that rounding keeps.

@@ -6,15 +6,6 @@ proof fn one_more_radix(radixes: [Modulus], lane: Int) {
   claim product_of(radixes[..lane + 1]) == product_of(radixes[..lane]) * radixes[lane]
 }
 
-proof fn ignores_later_digits(a: [u32], b: [u32], radixes: [Modulus], count: Int) {
-  require 0 <= count <= radixes.size, a.size == radixes.size, b.size == radixes.size
-  require every lane in 0..count { a[lane] == b[lane] }
-  decreases count
-  claim value_below(a, radixes, count) == value_below(b, radixes, count)
-
-  if count > 0 { ignores_later_digits(a, b, radixes, count - 1) }
-}
-
 proof fn complements_add_up(a: [u32], b: [u32], radixes: [Modulus], count: Int) {
   require 0 <= count <= radixes.size, a.size == radixes.size, b.size == radixes.size
   require every lane, radix in radixes { a[lane] + b[lane] == radix - 1 }
@@ -22,15 +13,7 @@ proof fn complements_add_up(a: [u32], b: [u32], radixes: [Modulus], count: Int) 
   claim value_below(a, radixes, count) + value_below(b, radixes, count)
     == product_of(radixes[..count]) - 1
 
-  if count > 0 {
-    complements_add_up(a, b, radixes, count - 1)
-    one_more_radix(radixes, count - 1)
-    multiply_both_sides(
-      a[count - 1] + b[count - 1],
-      radixes[count - 1] - 1,
-      product_of(radixes[..count - 1]),
-    )
-  }
+  if count > 0 { complements_add_up(a, b, radixes, count - 1) }
 }
 
 proof fn stays_below_product(digits: [u32], radixes: [Modulus], count: Int) {
@@ -38,11 +21,7 @@ proof fn stays_below_product(digits: [u32], radixes: [Modulus], count: Int) {
   decreases count
   claim 0 <= value_below(digits, radixes, count) < product_of(radixes[..count])
 
-  if count > 0 {
-    stays_below_product(digits, radixes, count - 1)
-    one_more_radix(radixes, count - 1)
-    mul_monotonic(digits[count - 1] + 1, radixes[count - 1], product_of(radixes[..count - 1]))
-  }
+  if count > 0 { stays_below_product(digits, radixes, count - 1) }
 }
 
 // A digit settles which half a number is in, unless it's its own complement.
@@ -55,21 +34,6 @@ proof fn top_digit_decides(digits: [u32], radixes: [Modulus], lane: Int) {
   claim if lead == 0 { with_it == without } else { (with_it >= 0) == (lead > 0) }
 
   stays_below_product(digits, radixes, lane)
-  one_more_radix(radixes, lane)
-  prove with_it == without + lead * product_of(radixes[..lane])
-}
-
-// This is a step of Horner's rule, where `above` is the value of the digits above the pair.
-proof fn pair_of_digits(digits: [u32], radixes: [Modulus], low: Int, above: Int) {
-  require digits.size == radixes.size, 0 <= low, low + 2 <= radixes.size
-
-  spec next =
-    above * (radixes[low] * radixes[low + 1]) + digits[low + 1] * radixes[low] + digits[low]
-  claim value_below(digits, radixes, low + 2) + product_of(radixes[..low + 2]) * above
-    == value_below(digits, radixes, low) + product_of(radixes[..low]) * next
-
-  one_more_radix(radixes, low)
-  one_more_radix(radixes, low + 1)
 }
 
 // This is the Chinese remainder theorem. Two numbers in the range are equal exactly when their
@@ -78,16 +42,7 @@ pub proof fn Moduli.tells_apart(self, a: [Block], b: [Block], x: Int, y: Int) {
   require @holds(a, x), @holds(b, y), @has_room_for(max(x, -x)), @has_room_for(max(y, -y))
   claim (a == b) == (x == y)
 
-  if x == y {
-    prove every index, group in @groups { a[index] == b[index] } by {
-      unfold group.holds(a[index], x)
-      unfold group.holds(b[index], y)
-    }
-  } else if a == b {
-    @lanes_settle(a, x, y, @values.size)
-    residues.near_zero(x, product_of(@values))
-    residues.near_zero(y, product_of(@values))
-  }
+  if x != y and a == b { @lanes_settle(a, x, y, @values.size) }
 }
 
 // The first few lanes settle a number's residue under their product.
@@ -104,7 +59,6 @@ proof fn Moduli.lanes_settle(self, blocks: [Block], x: Int, y: Int, count: Int) 
     prove @groups[lane / group_size].moduli[lane % group_size] == modulus
     prove residue(x, modulus) == blocks[lane / group_size][lane % group_size] == residue(y, modulus)
     residues.of_difference(x, residue(x, unit), modulus)
-    residues.of_difference(y, residue(y, unit), modulus)
     residues.next_digit(x, unit, @inverses[lane], modulus)
     residues.next_digit(y, unit, @inverses[lane], modulus)
   }

@@ -12,10 +12,7 @@ proof fn divides_product(values: [Modulus], lane: Int) {
   claim product_of(values) % values[lane] == 0
 
   spec rest = values[..values.size - 1]
-  if lane < rest.size {
-    divides_product(rest, lane)
-    divides_multiple(values[lane], product_of(rest), values[rest.size])
-  }
+  if lane < rest.size { divides_product(rest, lane) }
 }
 
 proof fn coprime_by_inverse(product: Int, inverse: Int, earlier: Modulus, modulus: Modulus) {
@@ -50,21 +47,6 @@ proof fn not_both_multiples(factor: Int, a: Int, a_times: Int, b: Int, b_times: 
 proof fn step_keeps_coprime(a: Int, b: Int) {
   require a >= 0, b > 0
   claim are_coprime(a, b) == are_coprime(b, a % b)
-
-  prove every factor: Int {
-    factor <= 1 or b % factor != 0 or (a % factor == 0) == (a % b % factor == 0)
-  } by {
-    divides_multiple(factor, b, a / b)
-    prove a == b * (a / b) / factor * factor + a % b
-    same_remainder(a, a % b, b * (a / b) / factor, factor)
-  }
-}
-
-proof fn same_remainder(a: Int, b: Int, times: Int, divisor: Int) {
-  require b >= 0, times >= 0, divisor > 0, a == times * divisor + b
-  claim a % divisor == b % divisor
-
-  division_is_unique(a, divisor, times + b / divisor, b % divisor)
 }
 
 // This is Euclid's lemma, by way of his algorithm.
@@ -74,14 +56,7 @@ proof fn divides_cofactor(factor: Int, a: Int, b: Int, n: Int) {
   decreases b
   claim n % factor == 0
 
-  if b == 0 {
-    prove a % max(a, 2) != 0 or b % max(a, 2) != 0
-  } else {
-    step_keeps_coprime(a, b)
-    divides_multiple(factor, b * n, a / b)
-    same_remainder(a * n, a % b * n, b * n * (a / b) / factor, factor)
-    divides_cofactor(factor, b, a % b, n)
-  }
+  if b != 0 { divides_cofactor(factor, b, a % b, n) }
 }
 
 // A modulus that's coprime to each of some others is coprime to their product.
@@ -95,11 +70,9 @@ proof fn product_is_coprime(earlier: [Modulus], modulus: Modulus) {
     spec (rest, last) = (earlier[..earlier.size - 1], earlier[earlier.size - 1])
     product_is_coprime(rest, modulus)
     step_keeps_coprime(product_of(rest), modulus)
-    step_keeps_coprime(product_of(earlier), modulus)
     prove every factor: Int {
       factor <= 1 or product_of(earlier) % factor != 0 or modulus % factor != 0
     } by {
-      divides_multiple(factor, modulus, product_of(rest))
       divides_cofactor(factor, last, modulus, product_of(rest))
     }
   }

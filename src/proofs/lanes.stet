@@ -28,19 +28,8 @@ pub proof fn Group.multiplies(self, a: Block, b: Block, x: Int, y: Int) {
   }
 }
 
-pub proof fn Group.holds_plain(self, block: Block, n: Int) {
-  require n >= 0, every lane in 0..group_size { block[lane] == n % @moduli[lane] }
-  claim @holds(block, n)
-
-  prove every lane in 0..group_size { block[lane] == residue(n, @moduli[lane]) } by {
-    residues.differs_by_multiple(n, n, 0, @moduli[lane])
-  }
-}
-
 // The upper half of a 64-bit reciprocal is the 32-bit one.
 proof fn high_half(modulus: u32, high: u32, low: u32) {
   require is_reciprocal(modulus, high, low)
   claim high == u32.max_value() / modulus
-
-  prove high * modulus < word_radix <= (high + 1) * modulus
 }

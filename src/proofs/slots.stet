@@ -6,12 +6,6 @@ proof fn slots_are_apart(a: Int, b: Int, width: Int) {
   claim a == b or a * width + width <= b * width or b * width + width <= a * width
 }
 
-proof fn starts_at_zero(moduli: Moduli, blocks: [Block], slot: Int) {
-  require 0 <= slot, (slot + 1) * moduli.groups.size <= blocks.size
-  require every block in blocks { block == [u32(0); group_size] }
-  claim slot_holds(moduli, blocks, slot, 0)
-}
-
 // A write to one slot's blocks leaves the other slots' numbers as they were.
 proof fn writes_one_slot(
   moduli: Moduli,
@@ -32,21 +26,11 @@ proof fn writes_one_slot(
   claim every slot, number in numbers {
     slot == to or slot_holds(moduli, after, slot, number.value)
   }
-
-  prove every slot, number in numbers {
-    slot == to or slot_holds(moduli, after, slot, number.value)
-  } by {
-    slots_are_apart(slot, to, width)
-    unfold slot_holds(moduli, before, slot, number.value)
-    prove after[slot * width..slot * width + width] == before[slot * width..slot * width + width]
-  }
 }
 
 proof fn Bank.reads(self, slot: Slot) {
   require slot < @numbers.size
   claim @moduli.holds(@blocks_of(slot), @numbers[slot].value)
-
-  unfold slot_holds(@moduli, @blocks, slot, @numbers[slot].value)
 }
 
 // In each group, arithmetic on two slots' remainders gives the remainders of the true answer.
@@ -60,17 +44,10 @@ proof fn Bank.lanes_agree(self, a: Slot, b: Slot) {
       and group.holds(group.subtract(left[index], right[index]), x - y)
       and group.holds(group.multiply(left[index], right[index]), x * y)
   } by {
-    @reads(a)
-    @reads(b)
     group.adds(left[index], right[index], x, y)
     group.subtracts(left[index], right[index], x, y)
     group.multiplies(left[index], right[index], x, y)
   }
-}
-
-proof fn product_is_covered(a: Number, b: Number) {
-  require -a.bound <= a.value <= a.bound, -b.bound <= b.value <= b.bound
-  claim -(a.bound * b.bound) <= a.value * b.value <= a.bound * b.bound
 }
 
 // A latch has the register's remainders exactly when it has the register's number.
@@ -80,7 +57,6 @@ proof fn Bank.latch_is_current(self, register: Register) {
     == (not latch.remainders.is_empty() and latch.value.value() == @numbers[register].value)
   claim @moduli.holds(@blocks_of(register), @numbers[register].value)
 
-  @reads(register)
   if not latch.remainders.is_empty() {
     @moduli.tells_apart(
       latch.remainders,
@@ -94,7 +70,4 @@ proof fn Bank.latch_is_current(self, register: Register) {
 proof fn floor_is_unique(a: Int, b: Int, times: Int) {
   require 0 <= a - times * b < b or b < a - times * b <= 0
   claim times == quotient(a, b)
-
-  spec gap = (times - quotient(a, b)) * b
-  prove -max(b, -b) < gap < max(b, -b)
 }
