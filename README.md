@@ -67,17 +67,30 @@ In assembly, `name:` is a label, `name = r3` names a register, and `;` begins a 
 
 ## What's proved
 
-- A lane's sum, difference and product are exact, for every allowed modulus.
-- The bound that an addition, subtraction or multiplication gives its result is at least the sum or the product of its operands' bounds. The operation is refused exactly when that bound is beyond the machine's limit, and the limit is less than M/2.
-- Those three operations reconstruct nothing.
-- Reconstructing a register is charged once, and not again until its remainders change.
-- Moduli are only accepted if no two share a factor, and only refused if two do.
+src/plain.stet describes the processor with whole numbers and no remainders. For every decoded program, every set of moduli and every input, the machine is proved to start as that processor does, and to keep in step with it. It has the same numbers, bounds, memory and jumps, the same count of each kind of cycle, and the same traps. That covers splitting a number, the lanes' arithmetic and reconstruction, including the shortcut that reads a small number from its first few lanes.
+
+- **Every printed number is the true integer.** A run writes each one to standard output once, in decimal, and writes nothing else there.
+- **A bound always covers its number,** in every register and cell, and a register's bound is always in range.
+- **A range trap comes exactly when a result's bound is M/2 or more.** That bound is the sum or the product of the operands' bounds, the bound that was copied, or a whole number's own size. It's rounded up to 31 bits, which adds no more than a billionth each time.
+- **A register isn't charged** while it holds the number that was last reconstructed from it.
+- **Adding, subtracting and multiplying** reconstruct nothing, and take one lane cycle.
+- **Moduli are refused if two share a factor, and accepted if none do.** The check always ends.
+- **Decoding always ends and never panics,** whatever the bytes. A program that it accepts has no register above 15, no jump outside itself and no missing constant.
+
+## Where the proofs stop
+
+- They begin at a list of moduli, a decoded program and the integers that the machine is given. They take the claims of Stet's own libraries, such as `big`, as true.
+- They can't show that src/plain.stet is the processor that this page describes. src/rules.stet proves the rules on charges and traps of it separately, and the tests compare the machine with a second plain one.
+- They assume that the host has enough memory and stack.
+- Running instructions is proved not to panic, except in six functions that add to a count: of cycles, reconstructions, stored numbers or a bound's bits. `Machine.run` lists them. Their arithmetic and indexes are checked at run time, so an overflow would stop the emulator and not give a wrong answer. Loading constants, taking input and writing reports have only those checks too.
 
 ## What's only tested
 
-That every printed number is the true integer is tested, and not proved from end to end. The proofs leave out splitting a number into remainders, reconstructing it, which slots an instruction reads and writes, how close the limit is to M/2, the cycle totals, the decoder and the assembler.
+- That the bytes decode to the instructions above, that good programs are accepted, and the assembler.
+- Reading the options and the input's numbers, and choosing primes for `--lanes`.
+- The text of the summary, the trace and the traps, the largest bound that's reported, and the exit codes.
 
-Random programs are compared with a plain machine that keeps whole numbers and exact bounds, for what they print, what they reconstruct and whether they trap. The examples are compared with Python's integers.
+Random programs are compared after each instruction with the plain machine in src/model.tests, for what they print, their remainders, their bounds, both kinds of cycle and their traps. They draw on every instruction and register, jump both ways, and run under up to 26 moduli. The examples are compared with Python's integers.
 
 ## Speed
 
