@@ -124,6 +124,9 @@ fn run_to_end(edit machine: Machine, is_traced: Bool) {
 
   claim never uses Console except [Console.print]
 
+  // The run only ends without a failure when the machine halts.
+  claim if succeeds { last Machine.run returned :halted }
+
   // Input is only given when the machine has asked for it.
   claim before Machine.give_input { last Machine.run returned :wants_input }
 
