@@ -111,18 +111,24 @@ fn run(edit machine: Machine, is_traced: Bool) -> u8 {
 fn run_to_end(edit machine: Machine, is_traced: Bool) {
   // Each line of output is the number that the machine has just printed. None is left out or
   // repeated.
-  claim before Console.print(line) {
+  claim before io.write_stdout(line) {
     last Machine.run returned pause
       and pause is :printed(number)
-      and line == signed_decimal(number.value())
+      and line == signed_decimal(number.value()) + ['\n']
   }
 
-  claim after Machine.run returned :printed(_) { Console.print called }
-  claim before Console.print(_) {
-    after Console.print(_) returned _ { Machine.run called }
+  claim after Machine.run returned :printed(_) { io.write_stdout called }
+  claim before io.write_stdout(_) {
+    after io.write_stdout(_) returned _ { Machine.run called }
   }
 
-  claim never uses Console except [Console.print]
+  // The machine only goes on once its number has left this process, where a signal can't lose it.
+  claim before Machine.run {
+    after Machine.run returned :printed(_) { io.write_stdout returned _ }
+  }
+
+  claim if succeeds { io.write_stdout never failed }
+  claim never uses Stdout except [io.write_stdout]
 
   // The run only ends without a failure when the machine halts.
   claim if succeeds { last Machine.run returned :halted }
