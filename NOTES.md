@@ -13,6 +13,7 @@
 5. Adding, subtracting and multiplying never cost a reconstruction.
 6. Moduli that share a factor are refused before anything runs, and coprime ones are accepted.
 7. Malformed program bytes are refused before anything runs, and no program crashes the emulator, short of using up the host's memory.
+8. A number that's been printed isn't lost if I stop the run later. If it can't be written, the run stops and says so.
 
 ## Other rules
 - A bound keeps 31 significant bits and rounds up, by about a billionth at each step. So a number that's that close to the end of a large range traps, although it would fit.
@@ -23,4 +24,5 @@
 - The remainder from `mod` has the divisor's sign.
 - The cycles are reported after a trap too. The instruction that trapped takes no lane cycle, but pays for what it reconstructed.
 - Input that the program never reads is ignored, and a program may run forever.
+- A run that's killed reports no cycles. A kill or a full disk during a write can cut that number short, and its line then has no newline.
 - A jump's target may be an instruction's number, counted from 0, as it is in a trace or a trap.

@@ -33,7 +33,7 @@ To watch 6! outgrow three small lanes:
 | `--lanes N` | The N largest primes below 2^31, for N up to 65,536. The default is 8. |
 | `--trace` | Shows each instruction, with its first register's remainders and bound. |
 
-Printed numbers go to standard output, and all else to standard error. The exit code is 0 after a halt, 1 after a trap, and 2 if an option, a file or the input is refused.
+Each number goes to standard output as soon as it's printed, and all else goes to standard error. The exit code is 0 after a halt, 1 after a trap, and 2 if an option, a file or the input is refused, or the output can't be written. A closed pipe, as after `| head`, ends the run quietly with 141.
 
 ## The machine
 
@@ -69,7 +69,7 @@ In assembly, `name:` is a label, `name = r3` names a register, and `;` begins a 
 
 src/plain.stet describes the processor with whole numbers and no remainders. For every decoded program, every set of moduli and every input, the machine is proved to start as that processor does, and to keep in step with it. It has the same numbers, bounds, memory and jumps, the same count of each kind of cycle, and the same traps. That covers splitting a number, the lanes' arithmetic and reconstruction, including the shortcut that reads a small number from its first few lanes.
 
-- **Every printed number is the true integer.** A run writes each one to standard output once, in decimal, and writes nothing else there.
+- **Every printed number is the true integer.** A run writes each one to standard output once, in decimal, and writes nothing else there. The machine only goes on once that write has succeeded.
 - **A bound always covers its number,** in every register and cell, and a register's bound is always in range.
 - **A range trap comes exactly when a result's bound is M/2 or more.** That bound is the sum or the product of the operands' bounds, the bound that was copied, or a whole number's own size. It's rounded up to 31 bits, which adds no more than a billionth each time.
 - **A register isn't charged** while it holds the number that was last reconstructed from it.
@@ -94,4 +94,4 @@ Random programs are compared after each instruction with the plain machine in sr
 
 ## Speed
 
-On one core of a cloud Xeon, it runs about 100 million instructions a second on 8 lanes. A 100 by 100 determinant on 56 lanes takes about half a second by Bareiss's algorithm, and 5 or 6 s by Bird's. Setting up 65,536 lanes takes 8 s. A cell that's been stored to takes about 4 bytes a lane, so many cells on many lanes can exhaust the host's memory.
+On one core of a cloud Xeon, it runs about 100 million instructions a second on 8 lanes, or about a million prints. A 100 by 100 determinant on 56 lanes takes about half a second by Bareiss's algorithm, and 5 or 6 s by Bird's. Setting up 65,536 lanes takes 8 s. A cell that's been stored to takes about 4 bytes a lane, so many cells on many lanes can exhaust the host's memory.

@@ -17,6 +17,7 @@ import ./report
 const default_lanes = 8
 const exit_trapped: u8 = 1
 const exit_refused: u8 = 2
+const exit_pipe_closed: u8 = 141  // This is what a shell reports for SIGPIPE.
 
 // Emulates a processor that holds each number as its remainders under several moduli.
 type Command =
@@ -89,7 +90,7 @@ fn parse_moduli(list: Str) -> List<Modulus> {
 
 fn parse_modulus(word: Str) -> Modulus? { Modulus.of(try word.to_int()) }
 
-// Reports the cycles however the run ends, and returns the exit code.
+// Returns the exit code. Only a closed pipe, as after `| head`, ends a run without its cycles.
 fn run(edit machine: Machine, is_traced: Bool) -> u8 {
   claim never uses Console except [run_to_end]
 
@@ -100,6 +101,7 @@ fn run(edit machine: Machine, is_traced: Bool) -> u8 {
         instruction = machine.program.describe(machine.at)
         complain(exit_trapped, "trap at instruction {machine.at} ({instruction}): {trap}")
       }
+      io.Error(error) if error.reason is :closed => return exit_pipe_closed
       else => complain(exit_refused, "{e}")
     }
   }
@@ -141,7 +143,7 @@ fn run_to_end(edit machine: Machine, is_traced: Bool) {
     (at, charged) = (machine.at, machine.reconstruction_cycles())
     match machine.run(if is_traced { 1 } else { 1 << 20 }) {
       :halted => return
-      :printed(number) => Console.print(number.decimal())
+      :printed(number) => io.write_stdout("{number.decimal()}\n")
       :wants_input => machine.give_input(numbers.next_integer())
       :out_of_steps => {}
     }
