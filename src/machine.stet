@@ -2,6 +2,7 @@
 import big
 import ./bank { Bank, OutOfRange, Slot, zero_slot }
 import ./bound { Bound }
+import ./cycles { Cycles }
 import ./moduli { Moduli, product_of }
 import ./plain { Number, Processor, Setup, Stop, exactly }
 import ./program { Program, Register, register_count }
@@ -129,15 +130,16 @@ pub fn Machine.new(take program: Program, take moduli: Moduli) -> Machine {
   Machine { program, bank, constant_slots }
 }
 
-// With k lanes, Garner's algorithm takes k(k-1)/2 steps to find a number's mixed-radix digits, and
-// k(k+1)/2 to turn those into binary. Each step takes a cycle.
-pub fn Machine.cycles_per_reconstruction(self) -> Int { @lane_count() * @lane_count() }
+pub fn Machine.cycles(self) -> Cycles {
+  claim result.lane_work == @plain().lane_cycles
+  claim result.reconstructions == @plain().registers.reconstructions
+  claim result.lane_count == @plain().setup.lane_count
 
-pub fn Machine.reconstruction_cycles(self) -> Int {
-  spec lanes = @plain().setup.lane_count
-  claim result == @plain().registers.reconstructions * lanes * lanes
-
-  @bank.reconstructions * @cycles_per_reconstruction()
+  Cycles {
+    lane_work: @lane_cycles,
+    reconstructions: @bank.reconstructions,
+    lane_count: @lane_count(),
+  }
 }
 
 // Runs until the program halts, prints or wants input, or for `max_steps` instructions.

@@ -28,7 +28,7 @@ fn outcome(source: Str, input: [Int] = []) -> Outcome {
     printed: printed.join(" "),
     trap,
     lane_cycles: machine.lane_cycles,
-    reconstruction_cycles: machine.reconstruction_cycles(),
+    reconstruction_cycles: machine.cycles().reconstruction_work(),
   }
 }
 

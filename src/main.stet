@@ -140,7 +140,7 @@ fn run_to_end(edit machine: Machine, is_traced: Bool) {
 
   var numbers = Input(io.stdin())
   loop {
-    (at, charged) = (machine.at, machine.reconstruction_cycles())
+    (at, before) = (machine.at, machine.cycles())
     match machine.run(if is_traced { 1 } else { 1 << 20 }) {
       :halted => return
       :printed(number) => io.write_stdout("{number.decimal()}\n")
@@ -148,9 +148,7 @@ fn run_to_end(edit machine: Machine, is_traced: Bool) {
       :out_of_steps => {}
     }
 
-    if is_traced {
-      io.print_error(report.trace_line(machine, at, machine.reconstruction_cycles() - charged))
-    }
+    if is_traced { io.print_error(report.trace_line(machine, at, before)) }
   }
 }
 

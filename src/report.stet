@@ -1,26 +1,33 @@
 // What the machine tells its user about a run, apart from the numbers that the program prints.
+import ./cycles { Cycles }
 import ./machine { Machine }
 
 pub fn summary(machine: Machine) -> Text {
   bank = machine.bank
-  (lane, slow) = (machine.lane_cycles, machine.reconstruction_cycles())
-  total = lane + slow
-  width = total.with_commas().size
-  each = machine.cycles_per_reconstruction().with_commas()
   """
-    lane work       {cycles(lane, total, width)}
-    reconstruction  {cycles(slow, total, width)}  ({bank.reconstructions.with_commas()} at {each} each)
+    {cycle_table(machine.cycles())}
     largest bound   {bank.peak}, of {bank.moduli.limit()} on {bank.moduli.values.size.with_noun("lane")}
     """
 }
 
-fn cycles(count: Int, total: Int, width: Size) -> Text {
+fn cycle_table(cycles: Cycles) -> Text {
+  total = cycles.total()
+  count = cycles.reconstructions.with_commas()
+  each = cycles.per_reconstruction().with_commas()
+  """
+    lane work       {share(cycles.lane_work, total)}
+    reconstruction  {share(cycles.reconstruction_work(), total)}  ({count} at {each} each)
+    """
+}
+
+fn share(count: Int, total: Int) -> Text {
+  width = total.with_commas().size
   percent = if total == 0 { 0.0 } else { 100.0 * F64(count) / F64(total) }
   "{count.with_commas().pad_start(width)} cycles {percent.to_fixed(1).pad_start(5)}%"
 }
 
 // Describes the instruction at `at`, which has just run, and the register that it names first.
-pub fn trace_line(machine: Machine, at: Size, reconstruction_cycles: Int) -> Text {
+pub fn trace_line(machine: Machine, at: Size, before: Cycles) -> Text {
   instruction = machine.program.instructions[at]
   first = instruction.registers[0]
   state = match instruction.op.operands.first() {
@@ -30,6 +37,7 @@ pub fn trace_line(machine: Machine, at: Size, reconstruction_cycles: Int) -> Tex
     else => ""
   }
 
-  charge = if reconstruction_cycles > 0 { "  +{reconstruction_cycles} to reconstruct" } else { "" }
+  cost = machine.cycles().reconstruction_work() - before.reconstruction_work()
+  charge = if cost > 0 { "  +{cost} to reconstruct" } else { "" }
   "{"{at}".pad_start(4)}  {machine.program.describe(at).pad_end(18)}  {state}{charge}".trim_end()
 }
