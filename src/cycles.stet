@@ -1,4 +1,5 @@
 // What a run has cost, divided between the two kinds of cycle.
+must not panic
 
 pub data Cycles { lane_work: Int, reconstructions: Int, lane_count: Size }
 
