@@ -74,6 +74,7 @@ src/plain.stet describes the processor with whole numbers and no remainders. For
 - **A range trap comes exactly when a result's bound is M/2 or more.** That bound is the sum or the product of the operands' bounds, the bound that was copied, or a whole number's own size. It's rounded up to 31 bits, which adds no more than a billionth each time.
 - **A register isn't charged** while it holds the number that was last reconstructed from it.
 - **Adding, subtracting and multiplying** reconstruct nothing, and take one lane cycle.
+- **The totals of cycles are exact,** and working them out can't overflow.
 - **Moduli are refused if two share a factor, and accepted if none do.** The check always ends.
 - **Decoding always ends and never panics,** whatever the bytes. A program that it accepts has no register above 15, no jump outside itself and no missing constant.
 
@@ -82,7 +83,7 @@ src/plain.stet describes the processor with whole numbers and no remainders. For
 - They begin at a list of moduli, a decoded program and the integers that the machine is given. They take the claims of Stet's own libraries, such as `big`, as true.
 - They can't show that src/plain.stet is the processor that this page describes. src/rules.stet proves the rules on charges and traps of it separately, and the tests compare the machine with a second plain one.
 - They assume that the host has enough memory and stack.
-- Running instructions is proved not to panic, except in six functions that add to a count: of cycles, reconstructions, stored numbers or a bound's bits. `Machine.run` lists them. Their arithmetic and indexes are checked at run time, so an overflow would stop the emulator and not give a wrong answer. Loading constants, taking input and writing reports have only those checks too.
+- Running instructions is proved not to panic, except in six functions that add to a count: of cycles, reconstructions, stored numbers or a bound's bits. `Machine.run` lists them. An overflow there would take centuries, or billions of constants. Their arithmetic and indexes are checked at run time, so an overflow would stop the emulator and not give a wrong answer. Loading constants, taking input and writing reports have only those checks too.
 
 ## What's only tested
 

@@ -28,7 +28,8 @@ fn outcome(source: Str, input: [Int] = []) -> Outcome {
     printed: printed.join(" "),
     trap,
     lane_cycles: machine.lane_cycles,
-    reconstruction_cycles: machine.cycles().reconstruction_work(),
+    reconstruction_cycles: machine.cycles().reconstruction_work().to_int()
+      else panic("the run is short"),
   }
 }
 

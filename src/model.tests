@@ -194,7 +194,8 @@ fn Session.expect_like(self, model: Model, register: Register) {
   expect @emulator.at == model.at and @emulator.indexes == model.indexes
   expect @emulator.lane_cycles == model.lane_cycles
   expect bank.reconstructions == model.reconstructions
-  expect @emulator.cycles().reconstruction_work() == model.reconstructions * model.lane_count.pow(2)
+  expect @emulator.cycles().reconstruction_work().to_int()
+    == model.reconstructions * model.lane_count.pow(2)
   expect bank.peak == Bound.at_least(model.peak.magnitude)
   expect bank.bounds[..16] == model.registers.map(each => Bound.at_least(each.bound.magnitude))
   for lane, remainder in bank.remainders(register) {

@@ -1,4 +1,5 @@
 // What the machine tells its user about a run, apart from the numbers that the program prints.
+import big
 import ./cycles { Cycles }
 import ./machine { Machine }
 
@@ -13,17 +14,17 @@ pub fn summary(machine: Machine) -> Text {
 fn cycle_table(cycles: Cycles) -> Text {
   total = cycles.total()
   count = cycles.reconstructions.with_commas()
-  each = cycles.per_reconstruction().with_commas()
+  each = cycles.per_reconstruction().decimal().with_commas()
   """
-    lane work       {share(cycles.lane_work, total)}
+    lane work       {share(big.Integer.from_int(cycles.lane_work), total)}
     reconstruction  {share(cycles.reconstruction_work(), total)}  ({count} at {each} each)
     """
 }
 
-fn share(count: Int, total: Int) -> Text {
-  width = total.with_commas().size
-  percent = if total == 0 { 0.0 } else { 100.0 * F64(count) / F64(total) }
-  "{count.with_commas().pad_start(width)} cycles {percent.to_fixed(1).pad_start(5)}%"
+fn share(count: big.Integer, total: big.Integer) -> Text {
+  width = total.decimal().with_commas().size
+  percent = count.mul_int(100).divide_to_float(total) else 0.0  // An empty program takes no cycles.
+  "{count.decimal().with_commas().pad_start(width)} cycles {percent.to_fixed(1).pad_start(5)}%"
 }
 
 // Describes the instruction at `at`, which has just run, and the register that it names first.
@@ -37,7 +38,7 @@ pub fn trace_line(machine: Machine, at: Size, before: Cycles) -> Text {
     else => ""
   }
 
-  cost = machine.cycles().reconstruction_work() - before.reconstruction_work()
-  charge = if cost > 0 { "  +{cost} to reconstruct" } else { "" }
+  cost = machine.cycles().reconstruction_work().sub(before.reconstruction_work())
+  charge = if cost.is_zero() { "" } else { "  +{cost} to reconstruct" }
   "{"{at}".pad_start(4)}  {machine.program.describe(at).pad_end(18)}  {state}{charge}".trim_end()
 }
