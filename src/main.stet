@@ -56,6 +56,9 @@ Refusal is Shown {
 }
 
 fn main() -> u8 {
+  // Apart from a program's numbers, standard output only gets the help, or the bytes from `asm`.
+  claim never uses Stdout except [run_to_end, cli.read, cli.report, assemble_file]
+
   command = cli.read<Command>("rap") catch e { return cli.report(e) }
   match command {
     :run(file, options) => {
@@ -92,8 +95,6 @@ fn parse_modulus(word: Str) -> Modulus? { Modulus.of(try word.to_int()) }
 
 // Returns the exit code. Only a closed pipe, as after `| head`, ends a run without its cycles.
 fn run(edit machine: Machine, is_traced: Bool) -> u8 {
-  claim never uses Console except [run_to_end]
-
   var exit_code: u8 = 0
   run_to_end(edit machine, is_traced) catch e {
     exit_code = match e {
