@@ -71,7 +71,7 @@ src/plain.stet describes the processor with whole numbers and no remainders. For
 
 - **Every printed number is the true integer.** A run writes each one to standard output once, in decimal, and writes nothing else there. The machine only goes on once that write has succeeded.
 - **A bound always covers its number,** in every register and cell, and a register's bound is always in range.
-- **A range trap comes exactly when a result's bound is M/2 or more.** That bound is the sum or the product of the operands' bounds, the bound that was copied, or a whole number's own size. It's rounded up to 31 bits, which adds no more than a billionth each time.
+- **A range trap comes exactly when a result's bound is M/2 or more.** That bound is the sum or the product of the operands' bounds, the bound that was copied, or a whole number's own size. It's rounded up to 31 bits, which adds no more than a billionth each time. That builds up until the register is reconstructed, so a sum of billions of terms may need a `tighten`.
 - **A register isn't charged** while it holds the number that was last reconstructed from it.
 - **Adding, subtracting and multiplying** reconstruct nothing, and take one lane cycle.
 - **The totals of cycles are exact,** and working them out can't overflow.
@@ -95,4 +95,4 @@ Random programs are compared after each instruction with the plain machine in sr
 
 ## Speed
 
-On one core of a cloud Xeon, it runs about 100 million instructions a second on 8 lanes, or about a million prints. A 100 by 100 determinant on 56 lanes takes about half a second by Bareiss's algorithm, and 5 or 6 s by Bird's. Setting up 65,536 lanes takes 8 s. A cell that's been stored to takes about 4 bytes a lane, so many cells on many lanes can exhaust the host's memory.
+On one core of a cloud Xeon, it runs about 100 million instructions a second on 8 lanes, or about a million prints. A 100 by 100 determinant on 56 lanes takes about half a second by Bareiss's algorithm, and 5 or 6 s by Bird's. Setting up 65,536 lanes takes 8 s. Each `set` in a program and each cell that's been stored to takes about 4 bytes a lane, so many of them on many lanes can exhaust the host's memory.

@@ -1,4 +1,4 @@
-; Reads n and then an n by n matrix A, and prints its determinant by Bareiss's elimination.
+; Reads n, which is 0 or more, and an n by n matrix A. Prints its determinant by Bareiss's method.
 ;
 ; It takes only about n^3 / 3 steps, but each one divides:
 ;

@@ -1,4 +1,4 @@
-; Reads n and then an n by n matrix A, and prints its determinant by Bird's algorithm.
+; Reads n, which is 0 or more, and an n by n matrix A. Prints its determinant by Bird's algorithm.
 ;
 ; It takes about n^4 / 3 multiplications, but never divides or compares, so only n and the answer
 ; are reconstructed. X starts as A. Each of n - 1 rounds replaces its upper triangle with

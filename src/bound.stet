@@ -29,7 +29,7 @@ pub spec fn rounded_up(size: Int) -> Int {
   if size < 1 << precision { size } else { 2 * rounded_up((size + 1) / 2) }
 }
 
-// Rounding adds less than a billionth, so it can't be why a number that easily fits is refused.
+// One rounding adds less than a billionth, though a long chain of them can add much more.
 pub proof fn rounding_is_slight(size: Int) {
   require size >= 0
   claim (rounded_up(size) - size) * 1_000_000_000 <= size
