@@ -1,11 +1,7 @@
 # Notes
 
 ## Open questions
-- **Is 31 bits enough for a bound?** Rounding builds up, so a very long sum can trap although it would easily fit. On 2 lanes, a program that keeps adding 1 to 2^60 traps after a billion additions, at half of the range. `tighten` clears the excess, for one reconstruction. A wider bound would put the trap off, and slow every instruction.
-- **Should a run's memory be limited?** Each `set` in a program and each cell that's been stored to takes about 4 bytes a lane, so 4,000 of either take 1 GB on 65,536 lanes. A run that asks for too much stops with exit code 102, or the host kills it. It could trap at a limit instead, but SPEC.md gives none.
-- **Is a test for equality a "comparison"?** SPEC.md says that comparison needs reconstruction. I took that to mean order (`<`, `<=`). Two numbers in range are equal exactly when their remainders are, so the lanes test that by themselves.
-- **When does the machine trap?** I chose the instruction whose result gets a bound beyond the range, even if that result would never have been printed. The trap then names the cause, and no register ever holds a wrapped number.
-- **Where do the cycles of loops and addresses go?** SPEC.md has only two kinds of cycle, so they count as cheap lane work.
+None.
 
 ## Rules that must always hold
 1. Every number that's printed is the true integer. If it might not be, the machine traps first.
@@ -16,15 +12,21 @@
 6. Moduli that share a factor are refused before anything runs, and coprime ones are accepted.
 7. Malformed program bytes are refused before anything runs, and no program crashes the emulator, short of using up the host's memory.
 8. A number that's been printed isn't lost if I stop the run later. If it can't be written, the run stops and says so.
+9. A broken promise traps at its own instruction, under any moduli. `exdiv` promises that its division is exact, and `cap` that one number is no larger in size than another.
+10. Checking a promise is free. It takes no cycles, tightens no bound and doesn't count as having paid for a register.
+11. `cap` never costs a reconstruction. `exdiv` reconstructs only its divisor, unless that shares a factor with a modulus.
+12. Once I've paid to invert a register, I don't pay again until it changes.
 
 ## Other rules
 - A bound keeps 31 significant bits and rounds up, by up to a billionth at each step. So a number that's that close to the end of a large range traps, although it would fit. Over a billion steps with no reconstruction, rounding alone can double a bound.
 - Writing the same number to a register isn't a change. Nor is changing it and changing it back between two reconstructions.
 - A reconstruction belongs to its register. A copy, a loaded cell, a constant or a quotient is charged when it's first reconstructed.
+- An inverse belongs to its register too, and is kept apart from its reconstruction. Only inverting another number from that register replaces it, and a number's negation is another number.
+- An instruction's name isn't reserved, so a label or a register can be called `cap` or `exdiv`.
 - A constant that's out of range only traps if its `set` runs.
 - Division by zero, an address outside memory, an index that overflows and `input` after the last number all trap.
 - The remainder from `mod` has the divisor's sign.
-- The cycles are reported after a trap too. The instruction that trapped takes no lane cycle, but pays for what it reconstructed.
+- The cycles are reported after a trap too. The instruction that trapped takes no lane cycle, but pays for what it reconstructed. An `exdiv` that traps inverts nothing.
 - Input that the program never reads is ignored, and a program may run forever.
 - A run that's killed reports no cycles. A kill or a full disk during a write can cut that number short, and its line then has no newline.
 - A jump's target may be an instruction's number, counted from 0, as it is in a trace or a trap.
