@@ -51,6 +51,7 @@ With k lanes, an instruction takes one lane cycle, or k for `input`, `div` and `
 | 03, 04, 05 | `add`, `sub`, `mul rd, ra, rb` | rd = ra + rb, ra − rb, or ra × rb | |
 | 07, 08 | `load`, `store ra, xa` | Copies from or to the cell at xa | |
 | 09 | `input rd` | Reads the next integer from standard input | |
+| 0A | `cap ra, rb` | Promises that ra is no larger in size than rb, and gives ra the smaller of their bounds | |
 | 10 | `jmp label` | Jumps | |
 | 11, 12 | `jeq`, `jne ra, rb, label` | Jumps if ra = rb, or if ra ≠ rb | |
 | 20 | `print ra` | Prints ra on a line | ra |

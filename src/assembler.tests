@@ -29,6 +29,7 @@ test "every instruction has the bytes that README.md gives" {
     ("load r1, x2", [0x07, 1, 2]),
     ("store r1, x2", [0x08, 1, 2]),
     ("input r1", [0x09, 1]),
+    ("cap r1, r2", [0x0a, 1, 2]),
     ("jmp 1", [0x10, 1, 0, 0, 0]),
     ("jeq r1, r2, 1", [0x11, 1, 2, 1, 0, 0, 0]),
     ("jne r1, r2, 1", [0x12, 1, 2, 1, 0, 0, 0]),
@@ -64,6 +65,11 @@ test "labels, names, comments and spacing" {
     """
   expect listing(source) == ["add r3, r3, r1", "jeq r3, r0, 3", "jmp 0"]
   expect listing("").is_empty()
+}
+
+test "a name may be the same as an instruction's" {
+  expect listing("cap = r3\ncap cap, r1") == ["cap r3, r1"]
+  expect listing("cap: jmp cap") == ["jmp 0"]
 }
 
 test "every instruction reads back as it was written" (op: Op, first: Register, word: i32, n: Int) {

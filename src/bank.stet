@@ -7,7 +7,7 @@ import big
 import ./bound { Bound, rounds_within }
 import ./lanes { Block, Group, group_size }
 import ./moduli { Moduli }
-import ./plain { Number, Registers, exactly, quotient }
+import ./plain { Number, Registers, exactly, quotient, size_of }
 import ./program { Register, register_count }
 import ./residues { Whole, residue }
 
@@ -224,6 +224,19 @@ pub inline fn Bank.multiply(edit self, to: Register, a: Slot, b: Slot) fails Out
   @combine(to, a, b, bound, proof_only(product), (group, x, y) => group.multiply(x, y))
 }
 
+// Gives a the smaller of the two bounds. Returns false if a's number is larger in size than b's.
+pub fn Bank.cap(edit self, a: Register, b: Register) -> Bool {
+  spec number = old @numbers[a]
+  spec cap = old @numbers[b]
+  claim result == (size_of(number.value) <= size_of(cap.value))
+  claim if result { @wrote(old self, a, number.capped(cap)) } else { identical(self, old self) }
+
+  if @peek(a).magnitude.compare(@peek(b).magnitude) > 0 { return false }
+  if @bounds[a].exceeds(@bounds[b]) { @bounds[a] = @bounds[b] }
+  @numbers = proof_only(@numbers.with_item_at(a, number.capped(cap)))
+  true
+}
+
 // Two numbers in the range are equal exactly when their remainders are.
 pub inline fn Bank.is_equal(self, a: Register, b: Register) -> Bool {
   claim result == (@numbers[a].value == @numbers[b].value)
@@ -279,6 +292,19 @@ pub fn Bank.whole_number(edit self, register: Register) -> big.Integer {
 
   @reconstruct(register)
   @latches[register].value
+}
+
+// Reads a number so that the emulator can check a promise. The hardware wouldn't, so this isn't
+// charged, latches nothing and tightens no bound.
+pub fn Bank.peek(self, register: Register) -> big.Integer {
+  spec true_value = @numbers[register].value
+  claim result.value() == true_value
+
+  proof @latch_is_current(register)
+  if @is_latched(register) { return @latches[register].value }
+  value = @moduli.reconstruct(@blocks_of(register), @bounds[register])
+  prove value.value() == Whole { value: true_value }.value
+  value
 }
 
 // Latches the register's whole number, and shrinks its bound to fit that.

@@ -16,6 +16,7 @@ pub type Trap =
   | bad_address(i32)
   | index_overflow
   | no_more_input
+  | exceeds_cap
 
 pub Trap is Shown {
   fn text(self) -> Text {
@@ -26,6 +27,7 @@ pub Trap is Shown {
       :bad_address(address) => "the address {address} isn't from 0 to {cell_count - 1}"
       :index_overflow => "the result doesn't fit in an index register"
       :no_more_input => "the input has no more numbers"
+      :exceeds_cap => "the number exceeds its cap"
     }
   }
 }
@@ -114,6 +116,7 @@ spec fn Trap.plain(self) -> Stop {
     :bad_address(address) => :bad_address(address)
     :index_overflow => :index_overflow
     :no_more_input => :no_more_input
+    :exceeds_cap => :exceeds_cap
   }
 }
 
@@ -223,6 +226,7 @@ inline fn Machine.step(edit self) -> Pause {
     :load => @bank.move(a, @slot_to_load(@indexes[b]))
     :store => @store(@indexes[b], a)
     :input => return :wants_input
+    :cap => if not @bank.cap(a, b) { fail Trap.exceeds_cap }
     :jmp => next = immediate
     :jeq => if @bank.is_equal(a, b) { next = immediate }
     :jne => if not @bank.is_equal(a, b) { next = immediate }

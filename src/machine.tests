@@ -98,3 +98,37 @@ test "index registers count a loop, and trap if they overflow" {
       == "1: the result doesn't fit in an index register"
   }
 }
+
+// r1 holds -3, with a bound of 197.
+const loose = "set r1, 97 / set r2, 100 / sub r1, r1, r2"
+
+test "a cap leaves the smaller bound, in one cycle and with no reconstruction" {
+  expect outcome("{loose} / set r2, -22 / cap r1, r2 / mul r1, r1, r1 / print r1")
+    == Outcome { printed: "9", lane_cycles: 7, reconstruction_cycles: 9 }
+
+  // Checking the promise tightens neither bound, and a looser cap loosens nothing.
+  expect outcome("{loose} / set r2, 23 / cap r1, r2 / mul r1, r1, r1").trap.contains("is 529,")
+  expect outcome("{loose} / cap r1, r1 / mul r1, r1, r1").trap.contains("is 38809,")
+  expect outcome("{loose} / cap r0, r1 / mul r1, r1, r1").trap.contains("is 38809,")
+  expect outcome("{loose} / set r2, 400 / cap r1, r2 / mul r1, r1, r1").trap.contains("is 38809,")
+}
+
+test "a cap compares the sizes of the numbers, and not their bounds" {
+  for cap in -4..=4 {
+    expect outcome("{loose} / set r2, {cap} / cap r1, r2").trap
+      == if cap.abs() >= 3 { "" } else { "4: the number exceeds its cap" }
+  }
+
+  expect outcome("{loose} / set r2, 4 / cap r2, r1") == Outcome {
+    printed: "",
+    trap: "4: the number exceeds its cap",
+    lane_cycles: 4,
+    reconstruction_cycles: 0,
+  }
+}
+
+test "a cap doesn't pay for a register, and doesn't lose what was paid" {
+  expect outcome("{loose} / cap r1, r2 / print r1 / print r2").reconstruction_cycles == 18
+  expect outcome("{loose} / jlt r2, r1, 0 / cap r1, r2 / print r1 / print r2").reconstruction_cycles
+    == 18
+}

@@ -101,6 +101,17 @@ fn Model.feed(edit self, register: Register, value: Integer) {
   @lane_cycles += @lane_count - 1
 }
 
+fn Model.cap(edit self, register: Register, cap: Number) {
+  edit number = @registers[register]
+  if number.value.abs().compare(cap.value.abs()) > 0 { fail Trap.exceeds_cap }
+  number.bound = smaller(number.bound, cap.bound)
+  number.unrounded = smaller(number.unrounded, cap.unrounded)
+}
+
+fn smaller(a: Integer, b: Integer) -> Integer {
+  if a.compare(b) <= 0 { a } else { b }
+}
+
 fn Model.address(self, index: Register) -> Int {
   if not 0 <= @indexes[index] <= 1_048_575 { fail Trap.bad_address(@indexes[index]) }
   @indexes[index]
@@ -128,6 +139,7 @@ fn Model.step(edit self, line: Line, line_count: Size) fails Trap {
       value = @input.pop() else fail Trap.no_more_input
       @feed(a, value)
     }
+    :cap => @cap(a, r[b])
     :jmp => jumps = true
     :jeq => jumps = r[a].value == r[b].value
     :jne => jumps = r[a].value != r[b].value
@@ -211,6 +223,7 @@ table kind_of(trap: Trap) -> Str {
   :bad_address(_)   => "address"
   :index_overflow   => "index"
   :no_more_input    => "input"
+  :exceeds_cap      => "cap"
 }
 
 // Runs both machines until they stop, or for 400 steps. Returns a word for each thing that
@@ -360,5 +373,5 @@ test "the long runs reach every instruction and every trap, and jump both ways" 
     }
   }
 
-  for trap in ["range", "division", "address", "index", "input"] { expect seen.has(trap) }
+  for trap in ["range", "division", "address", "index", "input", "cap"] { expect seen.has(trap) }
 }

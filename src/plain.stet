@@ -9,9 +9,9 @@ import ./residues { wraps }
 // A true integer, and the bound that the machine keeps for it.
 pub spec data Number { value: Int, bound: Int }
 
-pub spec fn exactly(value: Int) -> Number {
-  Number { value, bound: rounded_up(max(value, -value)) }
-}
+pub spec fn size_of(value: Int) -> Int { max(value, -value) }
+
+pub spec fn exactly(value: Int) -> Number { Number { value, bound: rounded_up(size_of(value)) } }
 
 pub spec fn Number.plus(self, other: Number) -> Number {
   Number { value: @value + other.value, bound: rounded_up(@bound + other.bound) }
@@ -23,6 +23,10 @@ pub spec fn Number.minus(self, other: Number) -> Number {
 
 pub spec fn Number.times(self, other: Number) -> Number {
   Number { value: @value * other.value, bound: rounded_up(@bound * other.bound) }
+}
+
+pub spec fn Number.capped(self, cap: Number) -> Number {
+  Number { value: @value, bound: min(@bound, cap.bound) }
 }
 
 // Divides, and rounds down.
@@ -95,6 +99,7 @@ pub spec type Stop =
   | bad_address(Int)
   | index_overflow
   | no_more_input
+  | exceeds_cap
 
 // After a single instruction, `out_of_steps` means that the run can go on.
 pub spec data Outcome { state: Processor, stop: Stop = :out_of_steps }
@@ -151,6 +156,8 @@ spec fn Processor.carry_out(self, instruction: Instruction) -> Outcome {
     :load => @write(a, @cells.get(x[b]) else exactly(0))
     :store => Processor { ..self, cells: @cells.with_entry(x[b], r[a]) }.go_on()
     :input => @stop(:wants_input)
+    :cap if size_of(r[a].value) > size_of(r[b].value) => @stop(:exceeds_cap)
+    :cap => @write(a, r[a].capped(r[b]))
     :jmp => @jump_if(true, immediate)
     :jeq => @jump_if(r[a].value == r[b].value, immediate)
     :jne => @jump_if(r[a].value != r[b].value, immediate)

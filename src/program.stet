@@ -31,6 +31,7 @@ pub table Op | code: u8 | operands: [Operand] {
   load       | 0x07     | [:number, :index]
   store      | 0x08     | [:number, :index]
   input      | 0x09     | [:number]
+  cap        | 0x0a     | [:number, :number]
   jmp        | 0x10     | [:target]
   jeq        | 0x11     | [:number, :number, :target]
   jne        | 0x12     | [:number, :number, :target]
