@@ -59,12 +59,21 @@ With k lanes, an instruction takes one lane cycle, or k for `input`, `div` and `
 | 23, 24 | `div`, `mod rd, ra, rb` | rd = ra / rb rounded down, or its remainder | ra, rb |
 | 25 | `tighten ra` | Shrinks ra's bound | ra |
 | 26 | `xget xd, ra` | xd = ra | ra |
+| 27 | `exdiv rd, ra, rb` | rd = ra / rb, and promises that rb divides ra | rb, and ra if rb shares a factor with a modulus |
 | 30 | `xset xd, W` | xd = W, a 32-bit word | |
 | 31, 33 | `xadd`, `xmul xd, xa, xb` | xd = xa + xb, or xa × xb | |
 | 32 | `xaddi xd, xa, W` | xd = xa + W | |
 | 34 | `xjlt xa, xb, label` | Jumps if xa < xb | |
 
 In assembly, `name:` is a label, `name = r3` names a register, and `;` begins a comment. The opcodes above are in hex, and the top of src/program.stet gives the layout of the bytes.
+
+### Promises
+
+`exdiv` and `cap` let a program say what it knows, and save reconstructions. The hardware would take its word. The emulator checks each promise, and a broken one traps at its own instruction, with "isn't exact" or "exceeds its cap". **That check is the emulator's work, and isn't in the cycles.** It also tightens no bound, and doesn't count as having paid for a register.
+
+`exdiv rd, ra, rb` reconstructs rb, and traps if that's 0. Then each lane multiplies by rb's inverse. That takes one lane cycle, and 32 more to invert rb, unless rb holds the number that was last inverted from that register. The quotient's bound is ra's bound divided by the size of rb, rounded down to a whole number and then up to 31 bits. If rb shares a factor with a modulus, some lane has no inverse. Then ra is reconstructed too, nothing is inverted, and the bound and the lane cycles are those of `div`.
+
+`cap ra, rb` promises that |ra| ≤ |rb|, of the numbers themselves. ra keeps its number, and gets the smaller of the two bounds. It takes one lane cycle and reconstructs nothing, and a register that's been paid for stays so.
 
 ## What's proved
 

@@ -40,6 +40,7 @@ test "every instruction has the bytes that README.md gives" {
     ("mod r1, r2, r3", [0x24, 1, 2, 3]),
     ("tighten r1", [0x25, 1]),
     ("xget x1, r2", [0x26, 1, 2]),
+    ("exdiv r1, r2, r3", [0x27, 1, 2, 3]),
     ("xset x1, 258", [0x30, 1, 2, 1, 0, 0]),
     ("xadd x1, x2, x3", [0x31, 1, 2, 3]),
     ("xaddi x1, x2, -2", [0x32, 1, 2, 0xfe, 0xff, 0xff, 0xff]),
@@ -69,7 +70,7 @@ test "labels, names, comments and spacing" {
 
 test "a name may be the same as an instruction's" {
   expect listing("cap = r3\ncap cap, r1") == ["cap r3, r1"]
-  expect listing("cap: jmp cap") == ["jmp 0"]
+  expect listing("exdiv: jmp exdiv") == ["jmp 0"]
 }
 
 test "every instruction reads back as it was written" (op: Op, first: Register, word: i32, n: Int) {

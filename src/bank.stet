@@ -6,7 +6,7 @@ part proofs/slots
 import big
 import ./bound { Bound, rounds_within }
 import ./lanes { Block, Group, group_size }
-import ./moduli { Moduli }
+import ./moduli { Moduli, shares_factor }
 import ./plain { Number, Registers, exactly, quotient, size_of }
 import ./program { Register, register_count }
 import ./residues { Whole, residue }
@@ -156,13 +156,23 @@ pub fn Bank.assign(edit self, to: Register, number: big.Integer) fails OutOfRang
     excess.bound.value() == exact.bound and identical(self, old self)
   }
 
-  bound = Bound.at_least(number.magnitude)
+  @assign_within(to, number, Bound.at_least(number.magnitude))
+}
+
+pub fn Bank.assign_within(edit self, to: Register, number: big.Integer, bound: Bound)
+    fails OutOfRange {
+  proved require bound.covers(number.value())
+  spec bounded = Number { value: number.value(), bound: bound.value() }
+  claim if succeeds { @wrote(old self, to, bounded) }
+  claim succeeds == @moduli.has_room_for(bounded.bound)
+  claim if fails OutOfRange(excess) { excess.bound == bound and identical(self, old self) }
+
   @admit(bound)
   start = @start_of(to)
   @moduli.split(number, edit @blocks[start..start + @moduli.groups.size])
   proof writes_one_slot(@moduli, old @blocks, @blocks, @numbers, to, number.value())
   @bounds[to] = bound
-  @numbers = proof_only(@numbers.with_item_at(to, exact))
+  @numbers = proof_only(@numbers.with_item_at(to, bounded))
 }
 
 pub inline fn Bank.move(edit self, to: Slot, from: Slot) fails OutOfRange {
@@ -330,6 +340,13 @@ pub fn Bank.reconstruct(edit self, register: Register) {
 
   @bounds[register] = @latches[register].bound
   @numbers = proof_only(@numbers.with_item_at(register, exactly(true_value)))
+}
+
+pub fn Bank.can_invert(self, register: Register) -> Bool {
+  spec value = @numbers[register].value
+  claim result == not shares_factor(value, @moduli.values)
+
+  @moduli.can_invert(@remainders(register), proof_only(Whole { value }))
 }
 
 // Returns one remainder for each modulus.

@@ -103,6 +103,17 @@ pub inline fn Bound.times(self, other: Bound) -> Bound {
   if product == 0 { Bound.zero() } else { round_up(product, @exponent + other.exponent) }
 }
 
+// Bounds an exact quotient.
+pub fn Bound.over(self, divisor: big.Nat) -> Bound {
+  proved require divisor.value() > 0
+  claim result.value() == rounded_up(@value() / divisor.value())
+
+  proof power_is_shift(@exponent)
+  size = big.Nat.from_u64(u64(@mantissa)).shl(@exponent)
+  division = size.div_rem(divisor) else panic("the divisor isn't 0")
+  Bound.at_least(division.quotient)
+}
+
 // Returns the smallest bound that is at least n * 2^exponent.
 inline fn round_up(n: Int, exponent: Size) -> Bound {
   require 0 <= n < 1 << (2 * precision), exponent == 0 or n >= smallest_full

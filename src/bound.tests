@@ -43,3 +43,10 @@ test "sums and products are covered, with little to spare" (
   expect is_tight(x.times(y), exact(x).mul(exact(y)))
   expect x.exceeds(y) == (exact(x).compare(exact(y)) > 0)
 }
+
+test "a quotient's bound is rounded down to a whole number, and then up to 31 bits" {
+  expect bound_of(472).over(sized(5, 0)) == bound_of(94)
+  expect bound_of(4).over(sized(5, 0)) == Bound.zero()
+  expect exact(bound_of(1 << 40).over(sized(3, 0))) == sized(1_431_655_766, 8)
+  expect Bound.at_least(sized(21, 200)).over(sized(7, 199)) == bound_of(6)
+}

@@ -3,11 +3,12 @@ import big
 import ./bank { Bank, OutOfRange, Slot, zero_slot }
 import ./bound { Bound }
 import ./cycles { Cycles }
-import ./moduli { Moduli, product_of }
+import ./moduli { Moduli, product_of, shares_factor }
 import ./plain { Number, Processor, Setup, Stop, exactly }
 import ./program { Program, Register, register_count }
 
 pub const cell_count = 1 << 20
+const inversion_cycles = 32
 
 // Why the machine stopped at an instruction that it couldn't carry out.
 pub type Trap =
@@ -17,6 +18,7 @@ pub type Trap =
   | index_overflow
   | no_more_input
   | exceeds_cap
+  | inexact
 
 pub Trap is Shown {
   fn text(self) -> Text {
@@ -28,6 +30,7 @@ pub Trap is Shown {
       :index_overflow => "the result doesn't fit in an index register"
       :no_more_input => "the input has no more numbers"
       :exceeds_cap => "the number exceeds its cap"
+      :inexact => "the division isn't exact"
     }
   }
 }
@@ -47,9 +50,22 @@ pub type Machine {
   cell_slots: List<Slot> = [],
   // The number at each address that's been stored to.
   cells: ProofOnly<SpecMap<Int, Number>> = proof_only(SpecMap<Int, Number>()),
+  // The number that was last inverted from each register.
+  inverted: List<big.Integer?> = List.filled(register_count, none),
 }
   claim holds_constants(@bank.numbers, @constant_slots, @program.constants)
   claim holds_cells(@bank.numbers, @cell_slots, @cells, zero_slot + @constant_slots.size)
+  claim @inverted.size == register_count and have_inverses(@inverted, @bank.moduli)
+
+spec fn have_inverses(numbers: [big.Integer?], moduli: Moduli) -> Bool {
+  every each in numbers {
+    if each is some(number) { not shares_factor(number.value(), moduli.values) }
+  }
+}
+
+spec fn values_of(numbers: [big.Integer?]) -> [Int?] {
+  numbers.map(each => if each is some(number) { some(number.value()) } else { none })
+}
 
 // The constants have the slots that follow the zero slot.
 spec fn holds_constants(numbers: [Number], slots: [Slot], constants: [big.Integer]) -> Bool {
@@ -86,6 +102,7 @@ pub spec fn Machine.plain(self) -> Processor {
     registers: @bank.registers(),
     indexes: @indexes,
     cells: @cells,
+    inverted: values_of(@inverted),
     at: @at,
     lane_cycles: @lane_cycles,
   }
@@ -95,6 +112,7 @@ spec fn setup_of(program: Program, moduli: Moduli) -> Setup {
   Setup {
     instructions: program.instructions,
     constants: program.constants.map(constant => constant.value()),
+    moduli: moduli.values,
     lane_count: moduli.values.size,
     product: product_of(moduli.values),
   }
@@ -117,6 +135,7 @@ spec fn Trap.plain(self) -> Stop {
     :index_overflow => :index_overflow
     :no_more_input => :no_more_input
     :exceeds_cap => :exceeds_cap
+    :inexact => :inexact
   }
 }
 
@@ -151,7 +170,7 @@ pub fn Machine.run(edit self, max_steps: Size) -> Pause fails Trap {
   // bits. The recursion is big's, in dividing.
   claim never panics except [
     Machine.complete,
-    Machine.assign,
+    Machine.charge,
     Bank.reconstruct,
     Bank.allocate,
     Bound.times,
@@ -239,6 +258,7 @@ inline fn Machine.step(edit self) -> Pause {
     :jle => if @bank.compare(a, b) <= 0 { next = immediate }
     :div => @assign(a, @divide(b, c).quotient)
     :mod => @assign(a, @divide(b, c).remainder)
+    :exdiv => @divide_exactly(a, b, c)
     :tighten => @bank.reconstruct(a)
     :xget => @indexes[a] = to_index(@bank.whole_number(b).to_int() else fail Trap.index_overflow)
     :xset => @indexes[a] = i32(immediate)
@@ -262,11 +282,34 @@ inline fn Machine.complete(edit self, next: Size) {
 // first of those is the instruction's own.
 fn Machine.assign(edit self, to: Register, number: big.Integer) {
   @bank.assign(to, number)
-  @lane_cycles += @lane_count() - 1
+  @charge(@lane_count() - 1)
 }
+
+// Counts lane cycles that an instruction takes beyond its first.
+fn Machine.charge(edit self, cycles: Size) { @lane_cycles += cycles }
 
 fn Machine.divide(edit self, a: Register, b: Register) -> big.Division {
   @bank.divide(a, b) else fail Trap.division_by_zero
+}
+
+// The hardware would multiply each lane by the divisor's inverse. The emulator has to divide the
+// whole numbers anyway, to check the promise, and their quotient has the same remainders.
+fn Machine.divide_exactly(edit self, to: Register, a: Register, b: Register) {
+  divisor = @bank.whole_number(b)
+  if divisor.is_zero() { fail Trap.division_by_zero }
+  is_inverted = @inverted[b] == divisor
+  can_invert = is_inverted or @bank.can_invert(b)
+  if not can_invert { @bank.reconstruct(a) }
+
+  division = @bank.peek(a).div_rem_floor(divisor) else panic("the divisor isn't 0")
+  if not division.remainder.is_zero() { fail Trap.inexact }
+  if not can_invert { return @assign(to, division.quotient) }
+
+  @bank.assign_within(to, division.quotient, @bank.bounds[a].over(divisor.magnitude))
+  if not is_inverted {
+    @inverted[b] = divisor
+    @charge(inversion_cycles)
+  }
 }
 
 // A cell holds 0 until it's stored to.

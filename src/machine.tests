@@ -132,3 +132,62 @@ test "a cap doesn't pay for a register, and doesn't lose what was paid" {
   expect outcome("{loose} / jlt r2, r1, 0 / cap r1, r2 / print r1 / print r2").reconstruction_cycles
     == 18
 }
+
+// r1 holds 42, with a bound of 242. No modulus shares a factor with 7 or 13.
+const dividend = "set r1, 142 / set r2, 100 / sub r1, r1, r2"
+
+test "an exact division reconstructs its divisor, and divides the dividend's bound" {
+  expect outcome("{dividend} / set r2, -7 / exdiv r3, r1, r2 / print r3")
+    == Outcome { printed: "-6", lane_cycles: 38, reconstruction_cycles: 18 }
+  start = "{dividend} / set r2, -7 / exdiv r3, r1, r2"
+  expect outcome("{start} / mul r3, r3, r3").trap.contains("is 1156,")
+
+  // Checking the promise doesn't tighten the dividend, or pay for it.
+  expect outcome("{start} / mul r1, r1, r1").trap.contains("is 58564,")
+  expect outcome("{start} / print r1 / print r2").reconstruction_cycles == 18
+}
+
+test "a divisor that shares a factor with a modulus makes it an ordinary division" {
+  for divisor in [2, -3, 6, 14, -21] {
+    start = "{dividend} / set r2, {divisor}"
+    rest = "r3, r1, r2 / print r1 / print r3 / mul r3, r3, r3 / print r3"
+    expect outcome("{start} / exdiv {rest}") == outcome("{start} / div {rest}")
+  }
+}
+
+test "a division that traps pays for what it reconstructed, and for no inverse" {
+  for (divisor, message, reconstruction_cycles) in [
+    (0, "division by zero", 9),
+    (13, "the division isn't exact", 9),
+    (-4, "the division isn't exact", 18),
+  ] {
+    expect outcome("{dividend} / set r2, {divisor} / exdiv r3, r1, r2")
+      == Outcome { printed: "", trap: "4: {message}", lane_cycles: 4, reconstruction_cycles }
+  }
+}
+
+test "an exact division's registers may be the same" {
+  start = "{dividend} / set r2, 7"
+  expect outcome("{start} / exdiv r1, r1, r2 / print r1").printed == "6"
+  expect outcome("{start} / exdiv r2, r1, r2 / print r2").printed == "6"
+
+  // The divisor is tightened first, so the quotient's bound is 1 and not 207 / 7.
+  expect outcome("set r1, 107 / set r2, 100 / sub r1, r1, r2 / exdiv r1, r1, r1 / mul r1, r1, r1")
+    == Outcome { printed: "", lane_cycles: 37, reconstruction_cycles: 9 }
+}
+
+test "a register isn't inverted again while it holds the number last inverted from it" {
+  for (between, extra_cycles) in [
+    ("set r2, 7", 1),
+    ("cap r2, r1", 1),
+    ("set r2, 13 / print r2 / set r2, 7", 3),
+    ("set r2, 6 / exdiv r3, r1, r2 / set r2, 7", 5),
+    ("mov r4, r2 / exdiv r3, r1, r4", 2 + 32),
+    ("neg r2, r2", 1 + 32),
+    ("set r2, 1 / exdiv r3, r1, r2 / set r2, 7", 3 + 64),
+    ("set r3, 49 / exdiv r2, r3, r2", 2),
+  ] {
+    ran = outcome("{dividend} / set r2, 7 / exdiv r3, r1, r2 / {between} / exdiv r3, r1, r2")
+    expect ran.trap == "" and ran.lane_cycles == 38 + extra_cycles
+  }
+}

@@ -98,3 +98,60 @@ test "a trace shows each instruction's remainders, bound and charge" with scenar
       == CommandResult { stdout: "49\n49\n", stderr: "{trace.join("\n")}\n{plain.stderr}" }
   })
 }
+
+const promises = """
+  input r1
+  input r2
+  input r3
+  input r4
+  sub r5, r1, r2
+  exdiv r6, r5, r3
+  exdiv r7, r5, r3
+  print r7
+  cap r6, r4
+  mul r6, r6, r6
+  print r6
+  """
+
+test "a promise that's kept saves cycles, and one that's broken traps" with scenarios {
+  with_program(promises, () => {
+    cases: List<(Str, u8, Str, Str)> = [
+      ("250 220 -5 22", 0, "-6\n36\n", "51 cycles"),
+      ("251 221 -5 400", 1, "-6\n", "8836"),
+      ("250 222 14 400", 0, "2\n4\n", "(4 at 9 each)"),
+      ("251 220 5 22", 1, "", "instruction 5 (exdiv r6, r5, r3): the division isn't exact"),
+      ("250 220 -5 5", 1, "-6\n", "instruction 8 (cap r6, r4): the number exceeds its cap"),
+      ("250 220 0 22", 1, "", "(1 at 9 each)"),
+    ]
+
+    for (input, exit_code, stdout, message) in cases {
+      ran = run_command("run p --moduli 7,11,13", input: input)
+      expect ran.exit_code == exit_code and ran.stdout == stdout and ran.stderr.contains(message)
+    }
+  })
+}
+
+test "promises can be about large numbers" with scenarios {
+  with_program(promises, () => {
+    quotient = "1000000000000000000000000000007"
+    dividend = "-100000000000000000039000000000700000000000000000268"
+    ran = run_command("run p", input: "{dividend} 5 -100000000000000000039 -{quotient}")
+    expect ran.stdout
+      == "{quotient}\n1000000000000000000000000000014000000000000000000000000000049\n"
+    expect ran.exit_code == 0 and ran.stderr.contains("(3 at 64 each)")
+  })
+}
+
+test "a trace shows the bounds that promises give" with scenarios {
+  with_program(promises, () => {
+    trace = [
+      "   5  exdiv r6, r5, r3    r6 = [1, 5, 7] within 94  +9 to reconstruct",
+      "   6  exdiv r7, r5, r3    r7 = [1, 5, 7] within 94",
+      "   7  print r7            r7 = [1, 5, 7] within 6  +9 to reconstruct",
+      "   8  cap r6, r4          r6 = [1, 5, 7] within 22",
+    ]
+
+    ran = run_command("run p -m 7,11,13 --trace", input: "250 220 -5 22")
+    expect ran.stderr.contains(trace.join("\n"))
+  })
+}

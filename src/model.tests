@@ -59,6 +59,7 @@ type Model {
   indexes: [i32; 16] = [0; 16],
   cells: Map<Int, Number> = Map(),
   paid_for: List<Integer?> = List.filled(16, none),
+  inverted: List<Integer?> = List.filled(16, none),
   at: Size = 0,
   lane_cycles: Int = 0,
   reconstructions: Int = 0,
@@ -99,6 +100,30 @@ fn Model.write(edit self, register: Register, take number: Number) {
 fn Model.feed(edit self, register: Register, value: Integer) {
   @write(register, exactly(value))
   @lane_cycles += @lane_count - 1
+}
+
+fn Model.divide_exactly(edit self, to: Register, a: Register, b: Register) {
+  divisor = @whole(b)
+  if divisor.is_zero() { fail Trap.division_by_zero }
+  is_shared = @shares_factor(divisor)
+  if is_shared { _ = @whole(a) }
+  value = truncated(@registers[a].value, divisor)
+  if value.mul(divisor) != @registers[a].value { fail Trap.inexact }
+  if is_shared { return @feed(to, value) }
+
+  // The rule divides the bound that the register has, so `unrounded` starts again from that.
+  unrounded = truncated(@registers[a].bound, divisor.abs())
+  @write(to, Number { value, bound: to_31_bits(unrounded), unrounded })
+  if @inverted[b] != divisor { @lane_cycles += 32 }
+  @inverted[b] = divisor
+}
+
+fn Model.shares_factor(self, n: Integer) -> Bool {
+  n.magnitude.gcd(@product.magnitude).to_u64() != 1
+}
+
+fn truncated(a: Integer, b: Integer) -> Integer {
+  a.div_rem_truncated(b)?.quotient else panic("the divisor isn't 0")
 }
 
 fn Model.cap(edit self, register: Register, cap: Number) {
@@ -157,6 +182,7 @@ fn Model.step(edit self, line: Line, line_count: Size) fails Trap {
       answer = dividend.div_rem_floor(@whole(c)) else fail Trap.division_by_zero
       @feed(a, if line.op is :div { answer.quotient } else { answer.remainder })
     }
+    :exdiv => @divide_exactly(a, b, c)
     :tighten => _ = @whole(a)
     :xget => @indexes[a] = as_index(@whole(b).to_int())
     :xset => @indexes[a] = line.word
@@ -224,6 +250,7 @@ table kind_of(trap: Trap) -> Str {
   :index_overflow   => "index"
   :no_more_input    => "input"
   :exceeds_cap      => "cap"
+  :inexact          => "inexact"
 }
 
 // Runs both machines until they stop, or for 400 steps. Returns a word for each thing that
@@ -373,5 +400,7 @@ test "the long runs reach every instruction and every trap, and jump both ways" 
     }
   }
 
-  for trap in ["range", "division", "address", "index", "input", "cap"] { expect seen.has(trap) }
+  for trap in ["range", "division", "address", "index", "input", "cap", "inexact"] {
+    expect seen.has(trap)
+  }
 }

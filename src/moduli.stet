@@ -48,6 +48,13 @@ pub spec fn are_coprime(a: Int, b: Int) -> Bool {
   every factor: Int { factor <= 1 or a % factor != 0 or b % factor != 0 }
 }
 
+// Whether some lane has no inverse for the number.
+pub spec fn shares_factor(number: Int, values: [Modulus]) -> Bool {
+  opaque
+
+  any modulus in values { not are_coprime(number, modulus) }
+}
+
 // Whether the blocks are the number's remainders, in every lane.
 pub spec fn Moduli.holds(self, blocks: [Block], number: Int) -> Bool {
   blocks.size == @groups.size
@@ -115,6 +122,22 @@ pub fn Moduli.limit(self) -> Bound {
   }
 
   @limits[@limits.size - 1]
+}
+
+// Whether the number that has these remainders has an inverse in every lane.
+pub fn Moduli.can_invert(self, remainders: [u32], number: ProofOnly<Whole>) -> Bool {
+  proved require remainders.size == @values.size
+  proved require every lane, modulus in @values {
+    remainders[lane] == residue(number.value, modulus)
+  }
+
+  claim result == not shares_factor(number.value, @values)
+
+  for lane, modulus in @values {
+    if inverse_of(remainders[lane], modulus) is none { return false }
+  }
+
+  true
 }
 
 // The range is every number whose size is less than half of the moduli's product.

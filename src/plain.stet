@@ -3,6 +3,7 @@
 part rules
 
 import ./bound { rounded_up }
+import ./moduli { Modulus, shares_factor }
 import ./program { Instruction, Register, register_count }
 import ./residues { wraps }
 
@@ -27,6 +28,13 @@ pub spec fn Number.times(self, other: Number) -> Number {
 
 pub spec fn Number.capped(self, cap: Number) -> Number {
   Number { value: @value, bound: min(@bound, cap.bound) }
+}
+
+// An exact quotient that the lanes work out, whose bound comes from the dividend's.
+pub spec fn Number.over(self, divisor: Int) -> Number {
+  require divisor != 0
+
+  Number { value: quotient(@value, divisor), bound: rounded_up(quotient(@bound, size_of(divisor))) }
 }
 
 // Divides, and rounds down.
@@ -60,13 +68,20 @@ pub spec fn Registers.reconstructed(self, register: Register) -> Registers {
   }
 }
 
-spec fn Registers.after_reconstructing(self, instruction: Instruction) -> Registers {
+spec fn Registers.after_reconstructing(
+  self,
+  instruction: Instruction,
+  moduli: [Modulus],
+) -> Registers {
   [a, b, c] = instruction.registers
   match instruction.op {
     :print | :tighten => @reconstructed(a)
     :xget => @reconstructed(b)
     :jlt | :jle => @reconstructed(a).reconstructed(b)
     :div | :mod => @reconstructed(b).reconstructed(c)
+    :exdiv if @numbers[c].value != 0 and shares_factor(@numbers[c].value, moduli) =>
+      @reconstructed(c).reconstructed(b)
+    :exdiv => @reconstructed(c)
     else => self
   }
 }
@@ -75,6 +90,7 @@ spec fn Registers.after_reconstructing(self, instruction: Instruction) -> Regist
 pub spec data Setup {
   instructions: List<Instruction>,
   constants: List<Int>,
+  moduli: List<Modulus>,
   lane_count: Int,
   // The product of the moduli.
   product: Int,
@@ -85,9 +101,11 @@ pub spec data Processor {
   registers: Registers,
   indexes: [i32; register_count],
   cells: SpecMap<Int, Number>,
+  // The number that was last inverted from each register.
+  inverted: List<Int?>,
   at: Int,
   lane_cycles: Int,
-}
+} where inverted.size == register_count
 
 pub spec type Stop =
   | out_of_steps
@@ -100,6 +118,7 @@ pub spec type Stop =
   | index_overflow
   | no_more_input
   | exceeds_cap
+  | inexact
 
 // After a single instruction, `out_of_steps` means that the run can go on.
 pub spec data Outcome { state: Processor, stop: Stop = :out_of_steps }
@@ -112,6 +131,7 @@ pub spec fn Processor.is_at_start(self) -> Bool {
     and every register in 0..register_count {
       @registers.numbers[register] == exactly(0)
         and @registers.paid_for[register] is none
+        and @inverted[register] is none
         and @indexes[register] == 0
     }
 }
@@ -130,9 +150,8 @@ pub spec fn Processor.step(self) -> Outcome {
   instruction = @setup.instructions.get(@at) else return @stop(:halted)
 
   // An instruction pays for its reconstructions first, even if it goes on to trap.
-  Processor { ..self, registers: @registers.after_reconstructing(instruction) }.carry_out(
-    instruction
-  )
+  registers = @registers.after_reconstructing(instruction, @setup.moduli)
+  Processor { ..self, registers }.carry_out(instruction)
 }
 
 // Completes an `input` instruction that names the register.
@@ -164,9 +183,10 @@ spec fn Processor.carry_out(self, instruction: Instruction) -> Outcome {
     :print => @go_on().state.stop(:printed(r[a].value))
     :jlt => @jump_if(r[a].value < r[b].value, immediate)
     :jle => @jump_if(r[a].value <= r[b].value, immediate)
-    :div | :mod if r[c].value == 0 => @stop(:division_by_zero)
+    :div | :mod | :exdiv if r[c].value == 0 => @stop(:division_by_zero)
     :div => @feed(a, quotient(r[b].value, r[c].value))
     :mod => @feed(a, r[b].value - quotient(r[b].value, r[c].value) * r[c].value)
+    :exdiv => @divide_exactly(a, r[b], c)
     :tighten => @go_on()
     :xget => @write_index(a, r[b].value)
     :xset => @write_index(a, immediate)
@@ -198,6 +218,19 @@ spec fn Processor.feed(self, register: Register, value: Int) -> Outcome {
   written = @write(register, exactly(value))
   if written.stop is not :out_of_steps { return written }
   Outcome { state: Processor { ..written.state, lane_cycles: @lane_cycles + @setup.lane_count } }
+}
+
+spec fn Processor.divide_exactly(self, to: Register, dividend: Number, from: Register) -> Outcome {
+  require @registers.numbers[from].value != 0
+
+  divisor = @registers.numbers[from].value
+  answer = dividend.over(divisor)
+  if answer.value * divisor != dividend.value { return @stop(:inexact) }
+  if shares_factor(divisor, @setup.moduli) { return @feed(to, answer.value) }
+  written = @write(to, answer)
+  if written.stop is not :out_of_steps or @inverted[from] == divisor { return written }
+  inverted = @inverted.with_item_at(from, some(divisor))
+  Outcome { state: Processor { ..written.state, inverted, lane_cycles: @lane_cycles + 1 + 32 } }
 }
 
 spec fn Processor.write_index(self, register: Register, value: Int) -> Outcome {

@@ -42,6 +42,7 @@ pub table Op | code: u8 | operands: [Operand] {
   mod        | 0x24     | [:number, :number, :number]
   tighten    | 0x25     | [:number]
   xget       | 0x26     | [:index, :number]
+  exdiv      | 0x27     | [:number, :number, :number]
   xset       | 0x30     | [:index, :word]
   xadd       | 0x31     | [:index, :index, :index]
   xaddi      | 0x32     | [:index, :index, :word]

@@ -23,8 +23,8 @@ pub proof fn charges_once(before: Processor) {
   }
 
   if before.setup.instructions.get(before.at) is some(instruction) {
-    spec paid = was.after_reconstructing(instruction)
-    pays_for_each(was, instruction)
+    spec paid = was.after_reconstructing(instruction, before.setup.moduli)
+    pays_for_each(was, instruction, before.setup.moduli)
     pays_no_more(Processor { ..before, registers: paid }, instruction)
   }
 }
@@ -48,8 +48,8 @@ spec fn newly_paid(was: Registers, now: Registers) -> Int {
   range_list(0, register_count).count(register => now.paid_for[register] != was.paid_for[register])
 }
 
-proof fn pays_for_each(was: Registers, instruction: Instruction) {
-  spec now = was.after_reconstructing(instruction)
+proof fn pays_for_each(was: Registers, instruction: Instruction, moduli: [Modulus]) {
+  spec now = was.after_reconstructing(instruction, moduli)
   claim now.reconstructions - was.reconstructions == newly_paid(was, now)
   claim every register: Register {
     now.paid_for[register] == was.paid_for[register]
