@@ -253,6 +253,17 @@ table kind_of(trap: Trap) -> Str {
   :inexact          => "inexact"
 }
 
+// Names a promise that was kept, unless its numbers make it trivial.
+fn kind_of_promise(line: Line, before: Model, after: Model) -> Str? {
+  [a, _, c] = line.registers
+  (written, divisor) = (after.registers[a], before.registers[c].value)
+  if written.value.magnitude.bit_length() < 2 { return none }
+  if line.op is :cap and written.bound != before.registers[a].bound { return "lower bound" }
+  if line.op is not :exdiv or divisor.magnitude.bit_length() < 2 { return none }
+  if before.shares_factor(divisor) { return "shared factor" }
+  if before.inverted[c] == divisor { "old inverse" } else { "new inverse" }
+}
+
 // Runs both machines until they stop, or for 400 steps. Returns a word for each thing that
 // happened.
 fn check(trial: Trial) -> Set<Text> {
@@ -261,6 +272,7 @@ fn check(trial: Trial) -> Set<Text> {
   for _ in 0..400 {
     at = model.at
     line = trial.lines.get(at) else break
+    before = copy model
     trap = model.try_step(line, trial.lines.size)
     expect session.run(1) == trap
     session.expect_like(model, line.registers[0])
@@ -271,6 +283,7 @@ fn check(trial: Trial) -> Set<Text> {
 
     way = if model.at == at + 1 { "on" } else if model.at > at { "ahead" } else { "back" }
     seen.add("{line.op.name} {way}")
+    if kind_of_promise(line, before, model) is some(kind) { seen.add(kind) }
   }
 
   // A run that stops comes to the same end if it isn't paused after each instruction.
@@ -322,11 +335,11 @@ fn draw_number(edit rng: Rng, moduli: [Modulus]) -> Integer {
 
 const edge_words: [i32] = [-1, 1_048_575, 1_048_576, 46_341, i32.min_value(), i32.max_value()]
 
-fn draw_line(edit rng: Rng, moduli: [Modulus], pool: [Register]) -> Line {
+fn draw_line(edit rng: Rng, ops: [Op], moduli: [Modulus], pool: [Register]) -> Line {
   var registers: [Register; 3] = [0; 3]
   for edit register in registers { register = pool[rng.below(pool.size)] }
   Line {
-    op: Op.all[rng.below(Op.all.size)],
+    op: ops[rng.below(ops.size)],
     registers,
     word: if rng.below(4) == 0 {
       edge_words[rng.below(edge_words.size)]
@@ -341,20 +354,27 @@ fn draw_line(edit rng: Rng, moduli: [Modulus], pool: [Register]) -> Line {
 // Programs that are drawn blindly mostly work on zeros, trap early or never stop. So this draws
 // each line when the plain machine first gets there, and draws again if the run would stop too
 // soon.
-fn draw_trial(seed: u64) -> Trial {
+fn draw_trial(seed: u64, ops: [Op] = Op.all) -> Trial {
   var rng = random.new(seed), lines: List<Line?> = List.filled(100, none)
   moduli = draw_moduli(edit rng)
   input = List.filled_by(rng.below(8), _ => draw_number(edit rng, moduli))
 
   // With only a few of the registers in a program, its instructions often use the same ones.
   pool: List<Register> = List.filled_by(2 + rng.below(6), _ => u8(rng.below(16)))
-  var model = Model(moduli, input), kept = 0
+  var model = Model(moduli, input), kept = 0, previous: [Register; 3] = [0; 3]
   while kept < 80 {
-    var line = draw_line(edit rng, moduli, pool), next = copy model
+    var line = draw_line(edit rng, ops, moduli, pool), next = copy model
     if kept < pool.size { line = Line { ..line, op: :set, registers: [pool[kept]; 3] } }
+
+    // This often divides a product by its factor, or divides by the same register again.
+    if line.op is :exdiv and rng.below(2) == 0 {
+      line.registers = [line.registers[0], previous[rng.below(2)], previous[2]]
+    }
+
     lines[model.at] = line
     if reaches_a_new_line(edit next, lines) {
       model = next
+      previous = line.registers
       kept += 1
     } else if kept >= 60 {
       break
@@ -402,5 +422,22 @@ test "the long runs reach every instruction and every trap, and jump both ways" 
 
   for trap in ["range", "division", "address", "index", "input", "cap", "inexact"] {
     expect seen.has(trap)
+  }
+}
+
+// Among all the instructions, promises are too far apart to affect each other much.
+const promising_ops: [Op] = [:set, :set, :set, :sub, :mul, :mul, :tighten, :cap, :exdiv, :exdiv]
+
+test "runs that are full of promises agree with the plain machine too" (seed: u64) {
+  set_time_limit(120s)
+  _ = check(draw_trial(seed, promising_ops))
+}
+
+test "those runs keep and break each kind of promise" {
+  set_time_limit(120s)
+  var seen = Set<Text>()
+  for seed in 0..300 { seen.add_all(check(draw_trial(u64(seed), promising_ops))) }
+  for kind in ["lower bound", "shared factor", "old inverse", "new inverse", "cap", "inexact"] {
+    expect seen.has(kind)
   }
 }
