@@ -7,8 +7,9 @@ An emulator for a processor that holds each number as its remainders under sever
     stet build -o rap
     ./rap asm examples/bird.rasm -o bird.rap
     ./rap asm examples/bareiss.rasm -o bareiss.rap
+    ./rap asm examples/hadamard.rasm -o hadamard.rap
 
-Both programs find a determinant. Bird's algorithm never divides, and Bareiss's takes fewer steps but divides in each:
+All three programs find a determinant. Bird's algorithm never divides, and Bareiss's takes fewer steps but divides in each. The third is Bareiss's with [promises](#promises): that its divisions are exact, and that Hadamard's inequality caps each entry.
 
     $ ./rap run bird.rap < examples/matrix.txt
     -4918327734705228791716467329338559064
@@ -21,6 +22,20 @@ Both programs find a determinant. Bird's algorithm never divides, and Bareiss's 
     lane work       10,732 cycles  24.4%
     reconstruction  33,216 cycles  75.6%  (519 at 64 each)
     largest bound   2^222.66, of 2^247.00 on 8 lanes
+
+    $ ./rap run hadamard.rap < examples/matrix.txt
+    -4918327734705228791716467329338559064
+    lane work        9,588 cycles  62.2%
+    reconstruction   5,824 cycles  37.8%  (91 at 64 each)
+    largest bound   2^240.83, of 2^247.00 on 8 lanes
+
+These are the cycles for one random 60 by 60 matrix with entries from −999 to 999, on 56 lanes:
+
+| Program | Lane work | Reconstruction | In all |
+|-|-:|-:|-:|
+| bird | 31,171,008 | 6,272 | 31,177,280 |
+| bareiss | 4,787,396 | 220,369,856 | 225,157,252 |
+| hadamard | 1,026,060 | 457,856 | 1,483,916 |
 
 To watch 6! outgrow three small lanes:
 
