@@ -96,9 +96,12 @@ src/plain.stet describes the processor with whole numbers and no remainders. For
 
 - **Every printed number is the true integer.** A run writes each one to standard output once, in decimal, and writes nothing else there. The machine only goes on once that write has succeeded.
 - **A bound always covers its number,** in every register and cell, and a register's bound is always in range.
-- **A range trap comes exactly when a result's bound is M/2 or more.** That bound is the sum or the product of the operands' bounds, the bound that was copied, or a whole number's own size. It's rounded up to 31 bits, which adds no more than a billionth each time. That builds up until the register is reconstructed, so a sum of billions of terms may need a `tighten`.
+- **A range trap comes exactly when a result's bound is M/2 or more.** That bound is the sum or the product of the operands' bounds, the bound that was copied, or a whole number's own size, or what `exdiv` or `cap` gives. It's rounded up to 31 bits, which adds no more than a billionth each time. That builds up until the register is reconstructed, so a sum of billions of terms may need a `tighten`.
 - **A register isn't charged** while it holds the number that was last reconstructed from it.
 - **Adding, subtracting and multiplying** reconstruct nothing, and take one lane cycle.
+- **A broken promise traps at its own instruction,** and a promise that's kept is never called broken.
+- **`cap`** reconstructs nothing, takes one lane cycle, and changes no number and no other register's bound.
+- **`exdiv`** pays for and tightens only its divisor, unless that shares a factor with a modulus. It isn't charged for an inverse while the register holds the number that was last inverted from it.
 - **The totals of cycles are exact,** and working them out can't overflow.
 - **Moduli are refused if two share a factor, and accepted if none do.** The check always ends.
 - **Decoding always ends and never panics,** whatever the bytes. A program that it accepts has no register above 15, no jump outside itself and no missing constant.
@@ -106,7 +109,7 @@ src/plain.stet describes the processor with whole numbers and no remainders. For
 ## Where the proofs stop
 
 - They begin at a list of moduli, a decoded program and the integers that the machine is given. They take the claims of Stet's own libraries, such as `big`, as true.
-- They can't show that src/plain.stet is the processor that this page describes. src/rules.stet proves the rules on charges and traps of it separately, and the tests compare the machine with a second plain one.
+- They can't show that src/plain.stet is the processor that this page describes. src/rules.stet proves the rules on charges, promises and traps of it separately, and the tests compare the machine with a second plain one.
 - They assume that the host has enough memory and stack.
 - Running instructions is proved not to panic, except in six functions that add to a count: of cycles, reconstructions, stored numbers or a bound's bits. `Machine.run` lists them. An overflow there would take centuries, or billions of constants. Their arithmetic and indexes are checked at run time, so an overflow would stop the emulator and not give a wrong answer. Loading constants, taking input and writing reports have only those checks too.
 
@@ -115,6 +118,7 @@ src/plain.stet describes the processor with whole numbers and no remainders. For
 - That the bytes decode to the instructions above, that good programs are accepted, and the assembler.
 - Reading the options and the input's numbers, and choosing primes for `--lanes`.
 - The text of the summary, the trace and the traps, the largest bound that's reported, and the exit codes.
+- That the examples give the right answers, and that hadamard.rasm keeps its promises.
 
 Random programs are compared after each instruction with the plain machine in src/model.tests, for what they print, their remainders, their bounds, both kinds of cycle and their traps. They draw on every instruction and register, jump both ways, and run under up to 26 moduli. The examples are compared with Python's integers.
 

@@ -19,6 +19,8 @@ pub const zero_slot: Slot = register_count
 // A result with this bound might have wrapped around.
 pub data OutOfRange { bound: Bound }
 
+pub data Quotient { value: big.Integer, bound: Bound }
+
 // A register's last reconstruction. It's only used while the register has the same remainders, so
 // no instruction has to remember to clear it.
 type Latch { remainders: List<Block>, value: big.Integer, bound: Bound }
@@ -294,6 +296,23 @@ pub fn Bank.divide(edit self, a: Register, b: Register) -> big.Division? {
   division
 }
 
+// Returns none if the division leaves a remainder. This doesn't count as reconstructing a.
+pub fn Bank.exact_quotient(self, a: Register, divisor: big.Integer) -> Quotient? {
+  proved require divisor.value() != 0
+  spec exact = @numbers[a].over(divisor.value())
+  claim (result is not none) == (exact.value * divisor.value() == @numbers[a].value)
+  claim if result is some(answer) {
+    answer.value.value() == exact.value
+      and answer.bound.value() == exact.bound
+      and answer.bound.covers(exact.value)
+  }
+
+  division = @peek(a).div_rem_floor(divisor) else panic("the divisor isn't 0")
+  proof floor_is_unique(@numbers[a].value, divisor.value(), division.quotient.value())
+  if not division.remainder.is_zero() { return none }
+  Quotient { value: division.quotient, bound: @bounds[a].over(divisor.magnitude) }
+}
+
 pub fn Bank.whole_number(edit self, register: Register) -> big.Integer {
   claim if (old self).is_latched(register) { @reconstructions == old @reconstructions }
   claim @is_latched(register)
@@ -306,7 +325,7 @@ pub fn Bank.whole_number(edit self, register: Register) -> big.Integer {
 
 // Reads a number so that the emulator can check a promise. The hardware wouldn't, so this isn't
 // charged, latches nothing and tightens no bound.
-pub fn Bank.peek(self, register: Register) -> big.Integer {
+fn Bank.peek(self, register: Register) -> big.Integer {
   spec true_value = @numbers[register].value
   claim result.value() == true_value
 

@@ -5,7 +5,7 @@ import ./bound { Bound }
 import ./cycles { Cycles }
 import ./moduli { Moduli, product_of, shares_factor }
 import ./plain { Number, Processor, Setup, Stop, exactly }
-import ./program { Program, Register, register_count }
+import ./program { Instruction, Program, Register, register_count }
 
 pub const cell_count = 1 << 20
 const inversion_cycles = 32
@@ -295,17 +295,26 @@ fn Machine.divide(edit self, a: Register, b: Register) -> big.Division {
 // The hardware would multiply each lane by the divisor's inverse. The emulator has to divide the
 // whole numbers anyway, to check the promise, and their quotient has the same remainders.
 fn Machine.divide_exactly(edit self, to: Register, a: Register, b: Register) {
+  spec outcome = (old self).plain().execute(Instruction { op: :exdiv, registers: [to, a, b] })
+  claim if succeeds {
+    identical(@plain().go_on(), outcome)
+  } else {
+    identical(@plain(), outcome.state)
+  }
+
+  claim if fails Trap(trap) { trap.plain() == outcome.stop }
+  claim if fails OutOfRange(excess) { outcome.stop == :out_of_range(excess.bound.value()) }
+
   divisor = @bank.whole_number(b)
   if divisor.is_zero() { fail Trap.division_by_zero }
-  is_inverted = @inverted[b] == divisor
+  is_inverted = @inverted[b] is some(last) and last.compare(divisor) == 0
   can_invert = is_inverted or @bank.can_invert(b)
   if not can_invert { @bank.reconstruct(a) }
 
-  division = @bank.peek(a).div_rem_floor(divisor) else panic("the divisor isn't 0")
-  if not division.remainder.is_zero() { fail Trap.inexact }
-  if not can_invert { return @assign(to, division.quotient) }
+  answer = @bank.exact_quotient(a, divisor) else fail Trap.inexact
+  if not can_invert { return @assign(to, answer.value) }
 
-  @bank.assign_within(to, division.quotient, @bank.bounds[a].over(divisor.magnitude))
+  @bank.assign_within(to, answer.value, answer.bound)
   if not is_inverted {
     @inverted[b] = divisor
     @charge(inversion_cycles)

@@ -148,8 +148,11 @@ pub spec fn Processor.step(self) -> Outcome {
   opaque
 
   instruction = @setup.instructions.get(@at) else return @stop(:halted)
+  @execute(instruction)
+}
 
-  // An instruction pays for its reconstructions first, even if it goes on to trap.
+// An instruction pays for its reconstructions first, even if it goes on to trap.
+pub spec fn Processor.execute(self, instruction: Instruction) -> Outcome {
   registers = @registers.after_reconstructing(instruction, @setup.moduli)
   Processor { ..self, registers }.carry_out(instruction)
 }
@@ -201,7 +204,7 @@ spec fn is_address(n: Int) -> Bool { 0 <= n < 1_048_576 }
 
 spec fn Processor.stop(self, stop: Stop) -> Outcome { Outcome { state: self, stop } }
 
-spec fn Processor.go_on(self) -> Outcome { @jump_if(false, 0) }
+pub spec fn Processor.go_on(self) -> Outcome { @jump_if(false, 0) }
 
 spec fn Processor.jump_if(self, is_taken: Bool, target: Int) -> Outcome {
   at = if is_taken { target } else { @at + 1 }

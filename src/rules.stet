@@ -44,6 +44,77 @@ pub proof fn only_traps_out_of_range(before: Processor, register: Register, inpu
   }
 }
 
+// A cap traps exactly when its promise is broken. It changes no number, and pays for none.
+pub proof fn cap_is_checked_for_free(before: Processor, instruction: Instruction) {
+  require before.setup.instructions.get(before.at) == instruction, instruction.op is :cap
+
+  spec a = instruction.registers[0]
+  spec was = before.registers
+  spec x = was.numbers[a].value
+  spec y = was.numbers[instruction.registers[1]].value
+  spec outcome = before.step()
+  spec now = outcome.state.registers
+  claim (outcome.stop is :exceeds_cap) == not (-y <= x <= y or y <= x <= -y)
+  claim if outcome.stop is :out_of_steps {
+    outcome.state.lane_cycles == before.lane_cycles + 1
+  } else {
+    identical(outcome.state, before)
+  }
+
+  claim now.reconstructions == was.reconstructions and now.paid_for == was.paid_for
+  claim now.numbers[a].value == x and now.numbers[a].bound <= was.numbers[a].bound
+  claim every other: Register { other == a or now.numbers[other] == was.numbers[other] }
+}
+
+// An exact division only goes on with the true quotient, and is only called inexact if it has none.
+pub proof fn exdiv_is_checked(before: Processor, instruction: Instruction, times: Int) {
+  require before.setup.instructions.get(before.at) == instruction, instruction.op is :exdiv
+
+  spec x = before.registers.numbers[instruction.registers[1]].value
+  spec y = before.registers.numbers[instruction.registers[2]].value
+  spec outcome = before.step()
+  claim (outcome.stop is :division_by_zero) == (y == 0)
+  claim if outcome.stop is :inexact { times * y != x }
+  claim if outcome.stop is :out_of_steps {
+    outcome.state.registers.numbers[instruction.registers[0]].value * y == x
+  } else {
+    outcome.state.at == before.at and outcome.state.lane_cycles == before.lane_cycles
+  }
+}
+
+// Unless its divisor shares a factor, an exact division pays for and tightens no other register,
+// and only inverts a number that wasn't the last one inverted from there.
+pub proof fn exdiv_is_cheap(before: Processor, instruction: Instruction) {
+  require before.setup.instructions.get(before.at) == instruction, instruction.op is :exdiv
+
+  spec from = instruction.registers[2]
+  spec was = before.registers
+  spec divisor = was.numbers[from].value
+
+  require not shares_factor(divisor, before.setup.moduli)
+
+  spec outcome = before.step()
+  spec now = outcome.state.registers
+  claim now.reconstructions == was.reconstructions + if was.is_paid(from) { 0 } else { 1 }
+  claim every other: Register { other == from or now.paid_for[other] == was.paid_for[other] }
+  claim every other: Register {
+    other == from or other == instruction.registers[0] or now.numbers[other] == was.numbers[other]
+  }
+
+  claim if outcome.stop is :out_of_steps {
+    outcome.state.inverted[from] == divisor
+      and outcome.state.lane_cycles
+        == before.lane_cycles + if before.inverted[from] == divisor { 1 } else { 33 }
+  }
+}
+
+// A register's inverse is only replaced by that of the number which it holds.
+pub proof fn keeps_inverses(before: Processor, register: Register, input: Int?) {
+  spec now = before.step().state.inverted[register]
+  claim now == before.inverted[register] or now == before.registers.numbers[register].value
+  claim before.receive(register, input).state.inverted == before.inverted
+}
+
 spec fn newly_paid(was: Registers, now: Registers) -> Int {
   range_list(0, register_count).count(register => now.paid_for[register] != was.paid_for[register])
 }
