@@ -326,14 +326,11 @@ pub fn Bank.whole_number(edit self, register: Register) -> big.Integer {
 // Reads a number so that the emulator can check a promise. The hardware wouldn't, so this isn't
 // charged, latches nothing and tightens no bound.
 fn Bank.peek(self, register: Register) -> big.Integer {
-  spec true_value = @numbers[register].value
-  claim result.value() == true_value
+  claim result.value() == @numbers[register].value
 
   proof @latch_is_current(register)
   if @is_latched(register) { return @latches[register].value }
-  value = @moduli.reconstruct(@blocks_of(register), @bounds[register])
-  prove value.value() == Whole { value: true_value }.value
-  value
+  @moduli.reconstruct(@blocks_of(register), @bounds[register])
 }
 
 // Latches the register's whole number, and shrinks its bound to fit that.

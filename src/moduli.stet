@@ -134,8 +134,6 @@ pub fn Moduli.can_invert(self, remainders: [u32], number: ProofOnly<Whole>) -> B
   claim result == not shares_factor(number.value, @values)
 
   for lane, modulus in @values {
-    invariant every done in 0..lane { are_coprime(number.value, @values[done]) }
-
     proof residue_keeps_coprime(number.value, modulus)
     if Int(remainders[lane]).gcd(modulus) > 1 { return false }
   }

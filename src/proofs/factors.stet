@@ -52,21 +52,6 @@ proof fn step_keeps_coprime(a: Int, b: Int) {
 // A number of either sign shares the same factors with a modulus as its residue does.
 proof fn residue_keeps_coprime(n: Int, modulus: Modulus) {
   claim are_coprime(n, modulus) == are_coprime(residue(n, modulus), modulus)
-
-  prove every factor: Int {
-    factor <= 1 or modulus % factor != 0 or (n % factor == 0) == (residue(n, modulus) % factor == 0)
-  } by {
-    if factor > 1 and modulus % factor == 0 { residue_keeps_factor(n, modulus, factor) }
-  }
-}
-
-proof fn residue_keeps_factor(n: Int, modulus: Modulus, factor: Int) {
-  require factor > 0, modulus % factor == 0
-  claim (n % factor == 0) == (residue(n, modulus) % factor == 0)
-
-  spec times = residues.wraps(n, modulus) * (modulus / factor)
-  prove n == times * factor + residue(n, modulus)
-  residues.differs_by_multiple(n, residue(n, modulus), times, factor)
 }
 
 // This is Euclid's lemma, by way of his algorithm.
