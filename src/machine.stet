@@ -1,5 +1,6 @@
 // Runs a program, and counts its cycles.
 import big
+import hint
 import ./bank { Bank, OutOfRange, Slot, zero_slot }
 import ./bound { Bound }
 import ./cycles { Cycles }
@@ -305,6 +306,7 @@ fn Machine.divide_exactly(edit self, to: Register, a: Register, b: Register) {
   claim if fails Trap(trap) { trap.plain() == outcome.stop }
   claim if fails OutOfRange(excess) { outcome.stop == :out_of_range(excess.bound.value()) }
 
+  hint.no_inline()  // In the machine's loop, this much code would slow the other instructions.
   divisor = @bank.whole_number(b)
   if divisor.is_zero() { fail Trap.division_by_zero }
   is_inverted = @inverted[b] is some(last) and last.compare(divisor) == 0
