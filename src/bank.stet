@@ -4,7 +4,6 @@
 part proofs/slots
 
 import big
-import hint
 import ./bound { Bound, rounds_within }
 import ./lanes { Block, Group, group_size }
 import ./moduli { Moduli, shares_factor }
@@ -244,7 +243,6 @@ pub fn Bank.cap(edit self, a: Register, b: Register) -> Bool {
   claim result == (size_of(number.value) <= size_of(cap.value))
   claim if result { @wrote(old self, a, number.capped(cap)) } else { identical(self, old self) }
 
-  hint.no_inline()  // In the machine's loop, this much code would slow the other instructions.
   if @peek(a).magnitude.compare(@peek(b).magnitude) > 0 { return false }
   if @bounds[a].exceeds(@bounds[b]) { @bounds[a] = @bounds[b] }
   @numbers = proof_only(@numbers.with_item_at(a, number.capped(cap)))

@@ -1,12 +1,11 @@
 // Runs a program, and counts its cycles.
 import big
-import hint
 import ./bank { Bank, OutOfRange, Slot, zero_slot }
 import ./bound { Bound }
 import ./cycles { Cycles }
 import ./moduli { Moduli, product_of, shares_factor }
 import ./plain { Number, Processor, Setup, Stop, exactly }
-import ./program { Instruction, Program, Register, register_count }
+import ./program { Instruction, Op, Program, Register, register_count }
 
 pub const cell_count = 1 << 20
 const inversion_cycles = 32
@@ -246,7 +245,7 @@ inline fn Machine.step(edit self) -> Pause {
     :load => @bank.move(a, @slot_to_load(@indexes[b]))
     :store => @store(@indexes[b], a)
     :input => return :wants_input
-    :cap => if not @bank.cap(a, b) { fail Trap.exceeds_cap }
+    :cap => @take_promise(:cap, a, b, c)
     :jmp => next = immediate
     :jeq => if @bank.is_equal(a, b) { next = immediate }
     :jne => if not @bank.is_equal(a, b) { next = immediate }
@@ -259,7 +258,7 @@ inline fn Machine.step(edit self) -> Pause {
     :jle => if @bank.compare(a, b) <= 0 { next = immediate }
     :div => @assign(a, @divide(b, c).quotient)
     :mod => @assign(a, @divide(b, c).remainder)
-    :exdiv => @divide_exactly(a, b, c)
+    :exdiv => @take_promise(:exdiv, a, b, c)
     :tighten => @bank.reconstruct(a)
     :xget => @indexes[a] = to_index(@bank.whole_number(b).to_int() else fail Trap.index_overflow)
     :xset => @indexes[a] = i32(immediate)
@@ -293,6 +292,24 @@ fn Machine.divide(edit self, a: Register, b: Register) -> big.Division {
   @bank.divide(a, b) else fail Trap.division_by_zero
 }
 
+// `step` calls this from two arms, since a function with only one call is inlined. In the machine's
+// loop, this much code stops the lanes' loops from being unrolled, and slows every program.
+fn Machine.take_promise(edit self, op: Op, a: Register, b: Register, c: Register) {
+  proved require op is :cap | :exdiv
+  spec outcome = (old self).plain().execute(Instruction { op, registers: [a, b, c] })
+  claim if succeeds {
+    identical(@plain().go_on(), outcome)
+  } else {
+    identical(@plain(), outcome.state)
+  }
+
+  claim if fails Trap(trap) { trap.plain() == outcome.stop }
+  claim if fails OutOfRange(excess) { outcome.stop == :out_of_range(excess.bound.value()) }
+
+  if op is :exdiv { return @divide_exactly(a, b, c) }
+  if not @bank.cap(a, b) { fail Trap.exceeds_cap }
+}
+
 // The hardware would multiply each lane by the divisor's inverse. The emulator has to divide the
 // whole numbers anyway, to check the promise, and their quotient has the same remainders.
 fn Machine.divide_exactly(edit self, to: Register, a: Register, b: Register) {
@@ -306,7 +323,6 @@ fn Machine.divide_exactly(edit self, to: Register, a: Register, b: Register) {
   claim if fails Trap(trap) { trap.plain() == outcome.stop }
   claim if fails OutOfRange(excess) { outcome.stop == :out_of_range(excess.bound.value()) }
 
-  hint.no_inline()  // In the machine's loop, this much code would slow the other instructions.
   divisor = @bank.whole_number(b)
   if divisor.is_zero() { fail Trap.division_by_zero }
   is_inverted = @inverted[b] is some(last) and last.compare(divisor) == 0
