@@ -16,6 +16,7 @@ None.
 10. Checking a promise is free. It takes no cycles, tightens no bound and doesn't count as having paid for a register.
 11. `cap` never costs a reconstruction. `exdiv` reconstructs only its divisor, unless that shares a factor with a modulus.
 12. Once I've paid to invert a register, I don't pay again until it changes.
+13. The number of lanes that `--lanes auto` reports is the fewest. Asking for that many gives the same numbers, exit code, trap and summary, and one lane fewer traps for range.
 
 ## Other rules
 - A bound keeps 31 significant bits and rounds up, by up to a billionth at each step. So a number that's that close to the end of a large range traps, although it would fit. Over a billion steps with no reconstruction, rounding alone can double a bound.
@@ -30,3 +31,5 @@ None.
 - Input that the program never reads is ignored, and a program may run forever.
 - A run that's killed reports no cycles. A kill or a full disk during a write can cut that number short, and its line then has no newline.
 - A jump's target may be an instruction's number, counted from 0, as it is in a trace or a trap.
+- `--lanes auto` doesn't wait for the end of the input, or for the number of lanes to be settled. It reads each number when the program asks, and writes each as it's printed, so rule 8 holds even if the program never halts.
+- If a number can't be written under `--lanes auto`, the summary is for the fewest lanes that get as far as printing it.
