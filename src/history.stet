@@ -1,0 +1,41 @@
+// What a run has read and printed so far, which is enough to repeat it on other lanes.
+//
+// The lanes affect a run's bounds and cycles, but not its numbers. So the repeat pauses for the
+// same reasons in the same order, unless it traps for range first.
+import big
+import ./machine { Machine, Pause, Trap }
+
+pub type History { inputs: List<big.Integer?> = [], print_count: Size = 0 }
+
+pub fn History.new() -> History { History {} }
+
+// Call this before the machine is given the number, which may be out of its range.
+pub fn History.add_input(edit self, take number: big.Integer?) { @inputs.push(number) }
+
+// Call this once the number has been written.
+pub fn History.add_print(edit self) { @print_count += 1 }
+
+// Takes a new machine just past the last number that was read or written, and writes nothing.
+pub fn History.replay(self, edit machine: Machine) fails Trap {
+  var given = 0
+  for _ in 0..@inputs.size + @print_count {
+    if next_pause(edit machine) is :wants_input {
+      machine.give_input(@inputs[given])
+      given += 1
+    }
+  }
+}
+
+// Takes a new machine to where the run ended. That was a halt, a trap, an `input` whose number
+// couldn't be read or a `print` whose number couldn't be written.
+pub fn History.replay_to_end(self, edit machine: Machine) fails Trap {
+  @replay(edit machine)
+  _ = next_pause(edit machine)
+}
+
+fn next_pause(edit machine: Machine) -> Pause fails Trap {
+  loop {
+    pause = machine.run(1 << 20)
+    if pause is not :out_of_steps { return pause }
+  }
+}
