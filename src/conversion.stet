@@ -52,7 +52,7 @@ pub fn Moduli.reconstruct(self, blocks: [Block], bound: Bound) -> big.Integer {
   }
 
   // A small number is settled by the first few lanes, so the emulator can skip the others.
-  radixes = @values[..@limits.partition_point(limit => bound.exceeds(limit)) + 1]
+  radixes = @values[..@lanes_for(bound)]
   spec product = product_of(radixes)
   prove 2 * bound.value() < product
   var digits = @mixed_radix_digits(blocks, radixes.size)

@@ -372,6 +372,6 @@ fn Machine.range_trap(self, excess: OutOfRange) -> Trap {
   :out_of_range(excess.bound, @bank.moduli.limit())
 }
 
-fn Machine.lane_count(self) -> Size { @bank.moduli.values.size }
+pub fn Machine.lane_count(self) -> Size { @bank.moduli.values.size }
 
 inline fn to_index(n: Int) -> i32 { i32.of(n) else fail Trap.index_overflow }

@@ -124,6 +124,11 @@ pub fn Moduli.limit(self) -> Bound {
   @limits[@limits.size - 1]
 }
 
+// Returns how many of the first lanes it takes to represent a bound that's within the limit.
+pub fn Moduli.lanes_for(self, bound: Bound) -> Size {
+  @limits.partition_point(limit => bound.exceeds(limit)) + 1
+}
+
 // Whether the number that has these remainders has an inverse in every lane.
 pub fn Moduli.can_invert(self, remainders: [u32], number: ProofOnly<Whole>) -> Bool {
   proved require remainders.size == @values.size
