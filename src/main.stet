@@ -1,11 +1,13 @@
 // rap asm SOURCE -o PROGRAM
 // rap run PROGRAM [--moduli 3,5,7 | --lanes N] [--trace]
+// rap run PROGRAM --lanes auto
 //
 // The numbers that a program prints go to standard output, and all else to standard error.
 import cli
 import io
 import system
 import ./assembler
+import ./history { History }
 import ./input { Input }
 import ./lanes { max_modulus }
 import ./machine { Machine, Trap }
@@ -13,8 +15,10 @@ import ./moduli { Moduli, Modulus }
 import ./primes
 import ./program { Program }
 import ./report
+import ./search
 
 const default_lanes = 8
+const max_lanes = 65_536
 const exit_trapped: u8 = 1
 const exit_refused: u8 = 2
 const exit_pipe_closed: u8 = 141  // This is what a shell reports for SIGPIPE.
@@ -25,12 +29,31 @@ type Command =
   | asm(source: cli.File, AsmOptions)   // turn assembly text into program bytes
 
 data RunOptions {
-  moduli: Text?,      // coprime moduli, such as 7,8,9
-  lanes: LaneCount?,  // use the N largest primes below 2^31 as the moduli (8 by default)
-  trace: Bool,        // show the remainders and the bound after each instruction
-} where moduli is none or lanes is none, "give --moduli or --lanes, but not both"
+  moduli: Text?,  // coprime moduli, such as 7,8,9
+  // use the N largest primes below 2^31 as the moduli (1 to 65536, 8 by default),
+  // or with auto, the fewest on which the run doesn't trap for range
+  lanes: Lanes?,
+  trace: Bool,  // show the remainders and the bound after each instruction
+}
+  where moduli is none or lanes is none, "give --moduli or --lanes, but not both",
+    not trace or lanes != :auto, "give --lanes auto or --trace, but not both"
 
-type LaneCount = Int where 1 <= it <= 65_536
+type Lanes = auto | count(LaneCount)
+type LaneCount = Int where 1 <= it <= max_lanes
+
+Lanes is Shown {
+  fn text(self) -> Text {
+    if self is :count(count) { "{count}" } else { "auto" }
+  }
+}
+
+Lanes is FromText {
+  misfit = "must be auto or a number from 1 to 65536"
+
+  fn read(text: Str) -> Lanes? {
+    if text == "auto" { :auto } else { :count(try LaneCount.of(try text.to_int())) }
+  }
+}
 
 data AsmOptions {
   out: cli.File,  // where to write the program
@@ -39,7 +62,7 @@ data AsmOptions {
 Command is cli.Cli
 
 RunOptions is cli.Cli {
-  moduli as "-m --moduli LIST", lanes as "-n --lanes N", trace as "-t --trace"
+  moduli as "-m --moduli LIST", lanes as "-n --lanes N|auto", trace as "-t --trace"
 }
 
 AsmOptions is cli.Cli { out as "-o --out PROGRAM" }
@@ -62,8 +85,8 @@ fn main() -> u8 {
   command = cli.read<Command>("rap") catch e { return cli.report(e) }
   match command {
     :run(file, options) => {
-      var machine = load(file, options) catch e { return complain(exit_refused, "{e}") }
-      run(edit machine, options.trace)
+      machine = load(file, options) catch e { return complain(exit_refused, "{e}") }
+      run(machine, options)
     }
     :asm(source, options) => {
       assemble_file(source, options.out) catch e { return complain(exit_refused, "{e}") }
@@ -78,10 +101,11 @@ fn assemble_file(source: cli.File, out: cli.File) {
   io.save_or_print(out.path(), add => add(bytes))
 }
 
+// A run with `--lanes auto` starts on the default lanes too, since fewer would be no quicker.
 fn load(file: cli.File, options: RunOptions) -> Machine {
   moduli = Moduli(match options.moduli {
     some(list) => parse_moduli(list)
-    none => primes.largest(options.lanes else default_lanes)
+    none => primes.largest(if options.lanes is some(:count(count)) { count } else { default_lanes })
   })
 
   Machine(Program.decode(io.reader(file.path()).read_all()), moduli)
@@ -94,11 +118,13 @@ fn parse_moduli(list: Str) -> List<Modulus> {
 fn parse_modulus(word: Str) -> Modulus? { Modulus.of(try word.to_int()) }
 
 // Returns the exit code. Only a closed pipe, as after `| head`, ends a run without its cycles.
-fn run(edit machine: Machine, is_traced: Bool) -> u8 {
-  var exit_code: u8 = 0
-  run_to_end(edit machine, is_traced) catch e {
+fn run(take loaded: Machine, options: RunOptions) -> u8 {
+  var machine = loaded, exit_code: u8 = 0, is_in_range = true
+  var history = if options.lanes == :auto { some(History()) } else { none }
+  run_and_widen(edit machine, edit history, options.trace) catch e {
     exit_code = match e {
       Trap(trap) => {
+        is_in_range = trap is not :out_of_range(..)
         instruction = machine.program.describe(machine.at)
         complain(exit_trapped, "trap at instruction {machine.at} ({instruction}): {trap}")
       }
@@ -107,11 +133,29 @@ fn run(edit machine: Machine, is_traced: Bool) -> u8 {
     }
   }
 
+  if is_in_range and history is some(past) { machine = search.narrowest(machine, past) }
   io.print_error(report.summary(machine))
   exit_code
 }
 
-fn run_to_end(edit machine: Machine, is_traced: Bool) {
+// Only `--lanes auto` keeps a history. With one, a run that traps for range is replayed on twice
+// the lanes, and carries on from there. So it reads and writes each number once, and as soon as
+// usual.
+fn run_and_widen(edit machine: Machine, edit history: History?, is_traced: Bool) {
+  var numbers = Input(io.stdin())
+  loop {
+    {
+      if history is some(past) { past.replay(edit machine) }
+      return run_to_end(edit machine, edit numbers, edit history, is_traced)
+    } catch Trap(trap) {
+      lanes = machine.lane_count()
+      if trap is not :out_of_range(..) or history is none or lanes == max_lanes { fail trap }
+      machine = search.machine_on(machine.program, min(2 * lanes, max_lanes))
+    }
+  }
+}
+
+fn run_to_end(edit machine: Machine, edit numbers: Input, edit history: History?, is_traced: Bool) {
   // Each line of output is the number that the machine has just printed. None is left out or
   // repeated.
   claim before io.write_stdout(line) {
@@ -139,13 +183,19 @@ fn run_to_end(edit machine: Machine, is_traced: Bool) {
   // Input is only given when the machine has asked for it.
   claim before Machine.give_input { last Machine.run returned :wants_input }
 
-  var numbers = Input(io.stdin())
   loop {
     (at, before) = (machine.at, machine.cycles())
     match machine.run(if is_traced { 1 } else { 1 << 20 }) {
       :halted => return
-      :printed(number) => io.write_stdout("{number.decimal()}\n")
-      :wants_input => machine.give_input(numbers.next_integer())
+      :printed(number) => {
+        io.write_stdout("{number.decimal()}\n")
+        if edit history is some(past) { past.add_print() }
+      }
+      :wants_input => {
+        number = numbers.next_integer()
+        if edit history is some(past) { past.add_input(number) }
+        machine.give_input(number)
+      }
       :out_of_steps => {}
     }
 

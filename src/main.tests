@@ -155,3 +155,79 @@ test "a trace shows the bounds that promises give" with scenarios {
     expect ran.stderr.contains(trace.join("\n"))
   })
 }
+
+const factorial_mod = """
+  input r1
+  input r5
+  set r4, 1
+  set r3, 1
+  again: jeq r2, r1, done
+  add r2, r2, r4
+  mul r3, r3, r2
+  jmp again
+  done: mod r3, r3, r5
+  print r3
+  """
+
+// Runs p with `--lanes auto`, which has to do just what the fewest lanes that are enough do.
+fn run_auto(input: Str, fewest: LaneCount) -> CommandResult {
+  ran = run_command("run p --lanes auto", input: input)
+  expect ran == run_command("run p --lanes {fewest}", input: input)
+  expect not ran.stderr.contains("might wrap around")
+  expect fewest == 1
+    or run_command("run p --lanes {fewest - 1}", input: input).stderr.contains("might wrap around")
+  ran
+}
+
+test "auto chooses the fewest lanes" with scenarios {
+  with_program(factorial_mod, () => {
+    cases: List<(Str, LaneCount, u8, Str, Str)> = [
+      ("12 1073741823\n", 1, 0, "479001600\n", "on 1 lane\n"),
+      ("12 1073741824\n", 2, 0, "479001600\n", "on 2 lanes"),
+      ("100 1000000007\n", 17, 0, "437918130\n", "(3 at 289 each)"),
+      ("30 0\n", 4, 1, "", "on 4 lanes"),
+    ]
+
+    for (input, fewest, exit_code, stdout, message) in cases {
+      ran = run_auto(input, fewest)
+      expect ran.exit_code == exit_code and ran.stdout == stdout and ran.stderr.contains(message)
+      expect run_command("run p -n auto", input: input) == ran
+    }
+  })
+}
+
+test "auto reads and prints each number once, however the input ends" with scenarios {
+  with_program("set r2, 1\nagain: input r1\nmul r2, r2, r1\nprint r2\njmp again", () => {
+    zeros = "0".repeat(100)
+    input = "7\n1{zeros} -1{zeros}\n1{zeros}\n"
+    stdout = "7\n7{zeros}\n-7{zeros.repeat(2)}\n-7{zeros.repeat(3)}\n"
+    ended = run_auto(input, 33)
+    expect ended.exit_code == 1 and ended.stdout == stdout
+    expect ended.stderr.contains("the input has no more numbers")
+    spoiled = run_auto("{input}x 1{zeros}", 33)
+    expect spoiled.exit_code == 2 and spoiled.stdout == stdout
+    expect spoiled.stderr.starts_with("rap: line 4 of the input")
+  })
+}
+
+test "auto ignores input that isn't read" with scenarios {
+  with_program(square, () => {
+    expect run_auto("-7 1{"0".repeat(100)} unread", 1).stdout == "49\n49\n"
+  })
+}
+
+test "auto is refused with a trace or moduli, and so is any other word" with scenarios {
+  with_program("print r0", () => {
+    expect run_command("run p --lanes auto --trace")
+      == refusal("give --lanes auto or --trace, but not both (see --help)")
+    expect run_command("run p --lanes auto --moduli 7,11,13")
+      == refusal("give --moduli or --lanes, but not both (see --help)")
+    for word in ["Auto", "automatic", "count", "0", "-3", "65537", "1.5", "9".repeat(20), ""] {
+      expect run_command("run p --lanes={word}")
+        == refusal("--lanes must be auto or a number from 1 to 65536 (see --help)")
+    }
+
+    expect run_command("run p --lanes 2 --trace").exit_code == 0
+    expect run_command("run --help").stdout.contains("with auto, the fewest")
+  })
+}
