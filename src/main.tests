@@ -1,4 +1,6 @@
 // These tests run the real main on a simulated machine.
+import big
+import random { Rng }
 import server/scenarios { CommandResult, read_file, run_command, write_file }
 
 const square = "input r1\nmul r2, r1, r1\nprint r2\nprint r2\n"
@@ -229,5 +231,49 @@ test "auto is refused with a trace or moduli, and so is any other word" with sce
 
     expect run_command("run p --lanes 2 --trace").exit_code == 0
     expect run_command("run --help").stdout.contains("with auto, the fewest")
+  })
+}
+
+// Favors the moduli, since `exdiv` treats a divisor differently once there's a lane for it.
+fn draw_number(edit rng: Rng) -> big.Integer {
+  match rng.below(4) {
+    0 => big.Integer.from_int(rng.below(9) - 4)
+    1 => big.Integer.from_int(1).shl(30 + 31 * rng.below(4)).sub_int(rng.below(3))
+    else => big.Integer.from_int(primes.largest(24)[rng.below(24)])
+  }
+}
+
+// It has no jump back, so it ends. Its loose bounds are what a shared factor can tighten.
+fn draw_program(edit rng: Rng) -> Text {
+  var source = "input r0\ninput r1\ninput r2\n"
+  for _ in 0..rng.below(16) {
+    (a, b, c) = ("r{rng.below(3)}", "r{rng.below(3)}", "r{rng.below(3)}")
+    source.add(match rng.below(12) {
+      0 => "input {a}\n"
+      1 | 2 => "print {a}\n"
+      3 => "{["div", "mod", "exdiv"][rng.below(3)]} {a}, {b}, {c}\n"
+      4 => "store {b}, x0\nadd {a}, {b}, {c}\nload r3, x0\ncap r3, {b}\n"
+      5 | 6 => "set r3, {big.Integer.from_int(1).shl(rng.below(300))}\nadd {a}, {a}, r3\nsub {a}, {a}, r3\n"
+      7 | 8 => "set r3, {draw_number(edit rng)}\nmul {a}, {b}, r3\nexdiv {a}, {a}, r3\n"
+      else => "mul {a}, {b}, {c}\n"
+    })
+  }
+
+  source
+}
+
+test "auto agrees with trying each number of lanes in turn" (seed: u64) with scenarios {
+  set_time_limit(120s)
+  var rng = random.new(seed)
+  source = draw_program(edit rng)
+  numbers = List.filled_by(3 + rng.below(3), _ => "{draw_number(edit rng)}")
+  input = numbers.join(" ") + ["", " x"][rng.below(2)]
+  with_program(source, () => {
+    var lanes = 1
+    while run_command("run p -n {lanes}", input: input).stderr.contains("might wrap around") {
+      lanes += 1
+    }
+
+    _ = run_auto(input, lanes)
   })
 }

@@ -113,3 +113,11 @@ for _ in range(5):
     expect_answer(ran, int(run("bareiss", numbers, "--lanes", "56").stdout))
     cycles = [int(count.replace(",", "")) for count in re.findall(r"([\d,]+) cycles", ran.stderr)]
     assert len(cycles) == 2 and sum(cycles) < 2_000_000, ran
+
+# Auto gives just the run on the lanes that it names, and one lane fewer traps.
+for name in DETERMINANTS:
+    ran = run(name, numbers, "--lanes", "auto")
+    lanes = int(re.search(r"on (\d+) lanes", ran.stderr)[1])
+    fixed = run(name, numbers, "--lanes", str(lanes))
+    assert (ran.returncode, ran.stdout, ran.stderr) == (0, fixed.stdout, fixed.stderr), ran
+    expect_trap(run(name, numbers, "--lanes", str(lanes - 1)))

@@ -9,33 +9,56 @@ PROGRAM = os.environ["PROGRAM"]
 
 
 # Returns the command that runs the instructions, which are separated by slashes.
-def command_for(source):
+def command_for(source, *options):
     Path("source").write_text(source.replace("/", "\n"))
     subprocess.run([PROGRAM, "asm", "source", "-o", "program"], check=True)
-    return [PROGRAM, "run", "program"]
+    return [PROGRAM, "run", "program", *options]
 
 
-# A search that has printed an answer keeps it, although it runs on until it's killed.
-command = command_for("set r1, 42 / print r1 / forever: jmp forever")
-with subprocess.Popen(command, stdout=subprocess.PIPE) as search:
-    select.select([search.stdout], [], [], 20)
-    search.kill()
-    assert search.stdout.read() == b"42\n"
+# The summary pads its counts to the width of their total, which depends on the lanes.
+for options, count in [([], " 1"), (["--lanes", "auto"], "1")]:
+    # A search that has printed an answer keeps it, although it runs on until it's killed.
+    command = command_for("set r1, 42 / print r1 / forever: jmp forever", *options)
+    with subprocess.Popen(command, stdout=subprocess.PIPE) as search:
+        select.select([search.stdout], [], [], 20)
+        search.kill()
+        assert search.stdout.read() == b"42\n"
 
-# A full disk stops the run at the first print, however the program would have gone on.
-for rest in ["halt", "div r0, r0, r0", "jmp 0"]:
-    command = command_for(f"print r0 / {rest}")
-    with open("/dev/full", "wb") as full:
-        ran = subprocess.run(command, stdout=full, stderr=subprocess.PIPE, text=True, timeout=20)
-    assert ran.returncode == 2 and "standard output" in ran.stderr, ran
-    assert "lane work        1 cycles" in ran.stderr, ran
+    # A full disk stops the run at the first print, however the program would have gone on.
+    for rest in ["halt", "div r0, r0, r0", "jmp 0"]:
+        command = command_for(f"print r0 / {rest}", *options)
+        with open("/dev/full", "wb") as full:
+            ran = subprocess.run(command, stdout=full, stderr=subprocess.PIPE, text=True, timeout=20)
+        assert ran.returncode == 2 and "standard output" in ran.stderr, ran
+        assert f"lane work       {count} cycles" in ran.stderr, ran
 
-# A reader that has had enough, such as `head`, ends the run quietly.
-command = command_for("print r0 / jmp 0")
-with subprocess.Popen(command, stdout=subprocess.PIPE, stderr=subprocess.PIPE) as endless:
+    # A reader that has had enough, such as `head`, ends the run quietly.
+    command = command_for("print r0 / jmp 0", *options)
+    with subprocess.Popen(command, stdout=subprocess.PIPE, stderr=subprocess.PIPE) as endless:
+        try:
+            assert endless.stdout.readline() == b"0\n"
+            endless.stdout.close()
+            assert (endless.wait(20), endless.stderr.read()) == (141, b"")
+        finally:
+            endless.kill()
+
+# The lanes are those that reach the number which couldn't be written, and no later instruction.
+command = command_for(f"set r1, {2**300} / print r1 / mul r1, r1, r1", "--lanes", "auto")
+with open("/dev/full", "wb") as full:
+    ran = subprocess.run(command, stdout=full, stderr=subprocess.PIPE, text=True, timeout=20)
+assert ran.returncode == 2 and ran.stderr.count("standard output") == 1, ran
+assert "(1 at 100 each)" in ran.stderr, ran
+
+# While it adds lanes, auto answers each number before the next is typed, and needs no end of input.
+command = command_for("again: input r1 / print r1 / jne r1, r0, again", "--lanes", "auto")
+pipes = dict(stdin=subprocess.PIPE, stdout=subprocess.PIPE, stderr=subprocess.PIPE)
+with subprocess.Popen(command, **pipes, bufsize=0) as echo:
     try:
-        assert endless.stdout.readline() == b"0\n"
-        endless.stdout.close()
-        assert (endless.wait(20), endless.stderr.read()) == (141, b"")
+        for number in [5, 2**300, -(2**900), 0]:
+            line = f"{number}\n".encode()
+            echo.stdin.write(line)
+            assert select.select([echo.stdout], [], [], 20)[0] and echo.stdout.readline() == line
+        assert (echo.wait(20), echo.stdout.read()) == (0, b"")
+        assert echo.stderr.read().endswith(b" on 30 lanes\n")
     finally:
-        endless.kill()
+        echo.kill()
