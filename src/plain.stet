@@ -1,9 +1,9 @@
 // What the processor does, said with whole numbers and no remainders. Only proofs use this, and
 // machine.stet is proved to do just what it says.
-part rules
+part rules, more_lanes
 
-import ./bound { rounded_up }
-import ./moduli { Modulus, shares_factor }
+import ./bound { rounded_up, rounding_keeps_order }
+import ./moduli { Modulus, product_of, shares_factor }
 import ./program { Instruction, Register, register_count }
 import ./residues { wraps }
 

@@ -63,7 +63,7 @@ pub proof fn rounds_within(size: Int, bound: Bound) {
   rounds_alike(bound.value(), bound.mantissa, bound.exponent)
 }
 
-proof fn rounding_keeps_order(small: Int, large: Int) {
+pub proof fn rounding_keeps_order(small: Int, large: Int) {
   require small <= large
   decreases max(large, 0)
   claim rounded_up(small) <= rounded_up(large)
