@@ -56,6 +56,7 @@ pub type Machine {
   claim holds_constants(@bank.numbers, @constant_slots, @program.constants)
   claim holds_cells(@bank.numbers, @cell_slots, @cells, zero_slot + @constant_slots.size)
   claim @inverted.size == register_count and have_inverses(@inverted, @bank.moduli)
+  claim every method { @lane_count() == (old self).lane_count() }
 
 spec fn have_inverses(numbers: [big.Integer?], moduli: Moduli) -> Bool {
   every each in numbers {

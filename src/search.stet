@@ -12,9 +12,20 @@ import ./program { Program }
 // Takes a machine whose run has ended without trapping for range. Returns the machine that comes to
 // the same end on the fewest lanes.
 pub fn narrowest(take ended: Machine, history: History) -> Machine {
+  // The answer is a run that stayed in range, and one lane fewer doesn't.
+  spec program = old ended.program
+  claim identical(result, old ended)
+    or identical(rerun(program, result.lane_count(), history), some(result))
+  claim result.lane_count() == 1 or rerun(program, result.lane_count() - 1, history) is none
+
   guess = ended.bank.moduli.lanes_for(ended.bank.peak)
   var best = ended, too_few = 0
   while too_few + 1 < best.lane_count() {
+    invariant identical(best.program, program) and too_few < best.lane_count()
+    invariant identical(best, old ended)
+      or identical(rerun(program, best.lane_count(), history), some(best))
+    invariant too_few == 0 or rerun(program, too_few, history) is none
+
     lanes = next_to_try(too_few, best.lane_count(), guess)
     match rerun(best.program, lanes, history) {
       some(narrower) => best = narrower
@@ -33,6 +44,10 @@ fn next_to_try(too_few: Size, enough: Size, guess: Size) -> Size {
 
 // Returns none if the run traps for range on these lanes.
 fn rerun(program: Program, lanes: Size, history: History) -> Machine? {
+  claim if result is some(ended) {
+    identical(ended.program, program) and ended.lane_count() == lanes
+  }
+
   var machine = machine_on(program, lanes)
   history.replay_to_end(edit machine) catch trap {
     if trap is :out_of_range(..) { return none }
@@ -42,5 +57,7 @@ fn rerun(program: Program, lanes: Size, history: History) -> Machine? {
 }
 
 pub fn machine_on(take program: Program, lanes: Size) -> Machine {
+  claim identical(result.program, old program) and result.lane_count() == lanes
+
   Machine(program, Moduli(primes.largest(lanes)) catch _ { panic("primes share no factor") })
 }
