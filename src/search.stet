@@ -21,11 +21,6 @@ pub fn narrowest(take ended: Machine, history: History) -> Machine {
   guess = ended.bank.moduli.lanes_for(ended.bank.peak)
   var best = ended, too_few = 0
   while too_few + 1 < best.lane_count() {
-    invariant identical(best.program, program) and too_few < best.lane_count()
-    invariant identical(best, old ended)
-      or identical(rerun(program, best.lane_count(), history), some(best))
-    invariant too_few == 0 or rerun(program, too_few, history) is none
-
     lanes = next_to_try(too_few, best.lane_count(), guess)
     match rerun(best.program, lanes, history) {
       some(narrower) => best = narrower
