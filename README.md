@@ -46,9 +46,24 @@ To watch 6! outgrow three small lanes:
 |-|-|
 | `--moduli 7,8,9` | Your own moduli, each from 2 to 2^31 − 1. They're refused if two share a factor. |
 | `--lanes N` | The N largest primes below 2^31, for N up to 65,536. The default is 8. |
+| `--lanes auto` | The [fewest lanes](#choosing-the-lanes) on which the run doesn't trap for range. It's refused with `--moduli` or `--trace`. |
 | `--trace` | Shows each instruction, with its first register's remainders and bound. |
 
 Each number goes to standard output as soon as it's printed, and all else goes to standard error. The exit code is 0 after a halt, 1 after a trap, and 2 if an option, a file or the input is refused, or the output can't be written. A closed pipe, as after `| head`, ends the run quietly with 141.
+
+### Choosing the lanes
+
+`--lanes auto`, or `-n auto`, means `--lanes N`, where N is the fewest lanes on which this program with this input doesn't trap for range. The numbers, the exit code, any trap's message and the summary are those of that run, and the summary names N. **Finding N is the emulator's work, and isn't in the cycles.**
+
+    $ ./rap run bird.rap --lanes auto < examples/matrix.txt
+    -4918327734705228791716467329338559064
+    lane work       56,357 cycles  99.9%
+    reconstruction      50 cycles   0.1%  (2 at 25 each)
+    largest bound   2^148.38, of 2^154.00 on 5 lanes
+
+Any other trap, or bad input, ends the run as usual, and N is then the fewest lanes that get that far. If even 65,536 lanes are too few, the run traps as it does on 65,536.
+
+Input is read and numbers are written as the program goes, just as without `auto`. The emulator keeps the numbers that it has read, and after a range trap it silently repeats the run on twice the lanes. Once the run has ended, it repeats it on fewer to find N, so the summary comes a little after the last number.
 
 ## The machine
 
@@ -94,7 +109,7 @@ In assembly, `name:` is a label, `name = r3` names a register, and `;` begins a 
 
 src/plain.stet describes the processor with whole numbers and no remainders. For every decoded program, every set of moduli and every input, the machine is proved to start as that processor does, and to keep in step with it. It has the same numbers, bounds, memory and jumps, the same count of each kind of cycle, and the same traps. That covers splitting a number, the lanes' arithmetic and reconstruction, including the shortcut that reads a small number from its first few lanes.
 
-- **Every printed number is the true integer.** A run writes each one to standard output once, in decimal, and writes nothing else there. The machine only goes on once that write has succeeded.
+- **Every printed number is the true integer.** A run writes each one to standard output once, in decimal, and writes nothing else there. The machine only goes on once that write has succeeded. With `--lanes auto`, that no number is repeated or skipped when lanes are added is only tested.
 - **A bound always covers its number,** in every register and cell, and a register's bound is always in range.
 - **A range trap comes exactly when a result's bound is M/2 or more.** That bound is the sum or the product of the operands' bounds, the bound that was copied, or a whole number's own size, or what `exdiv` or `cap` gives. It's rounded up to 31 bits, which adds no more than a billionth each time. That builds up until the register is reconstructed, so a sum of billions of terms may need a `tighten`.
 - **A register isn't charged** while it holds the number that was last reconstructed from it.
@@ -102,6 +117,8 @@ src/plain.stet describes the processor with whole numbers and no remainders. For
 - **A broken promise traps at its own instruction,** and a promise that's kept is never called broken.
 - **`cap`** reconstructs nothing, takes one lane cycle, and changes no number and no other register's bound.
 - **`exdiv`** pays for and tightens only its divisor, unless that shares a factor with a modulus. It isn't charged for an inverse while the register holds the number that was last inverted from it.
+- **More lanes never hurt.** A run that doesn't trap for range prints the same numbers and ends the same way with more moduli added to its list. So if one lane fewer than N traps for range, so does every smaller count.
+- **`--lanes auto` doesn't stop short.** Its search gives a run that stayed in range, and unless that's on one lane, a replay on one lane fewer traps for range. That a replay repeats the run is only tested.
 - **The totals of cycles are exact,** and working them out can't overflow.
 - **Moduli are refused if two share a factor, and accepted if none do.** The check always ends.
 - **Decoding always ends and never panics,** whatever the bytes. A program that it accepts has no register above 15, no jump outside itself and no missing constant.
@@ -117,6 +134,7 @@ src/plain.stet describes the processor with whole numbers and no remainders. For
 
 - That the bytes decode to the instructions above, that good programs are accepted, and the assembler.
 - Reading the options and the input's numbers, and choosing primes for `--lanes`.
+- That `--lanes auto` as a whole gives what `--lanes N` does. Random programs are compared with trying each number of lanes in turn.
 - The text of the summary, the trace and the traps, the largest bound that's reported, and the exit codes.
 - That the examples give the right answers, and that hadamard.rasm keeps its promises.
 
@@ -125,3 +143,5 @@ Random programs are compared after each instruction with the plain machine in sr
 ## Speed
 
 On one core of a cloud Xeon, it runs about 100 million instructions a second on 8 lanes, or about a million prints. A 100 by 100 determinant on 56 lanes takes about half a second by Bareiss's algorithm, and 5 or 6 s by Bird's. Setting up 65,536 lanes takes 8 s. Each `set` in a program and each cell that's been stored to takes about 4 bytes a lane, so many of them on many lanes can exhaust the host's memory.
+
+`--lanes auto` usually takes three or four times as long as `--lanes N`: 0.3 s for 10,000! on 3,822 lanes, and 40 s for a square that needs 64,000. It can take a dozen more runs if `exdiv` divides by a multiple of one of the moduli. It needs up to about three times the memory, and room for every number that's been read.
