@@ -1,0 +1,31 @@
+# Reviews
+
+## 2027-01-07, of ceaacc6
+
+### Bugs
+
+**1. A traced run doesn't end when the pipe that its trace goes to is closed.**
+
+    printf 'again: jmp again\n' > spin.rasm
+    rap asm spin.rasm -o spin.rap
+    rap run spin.rap --trace 2>&1 | head -3
+
+- Right answer: three lines, and then rap ends at once with 141. README.md says "A closed pipe, as after `| head`, ends the run quietly with 141", and this is the usual way to see the start of a long trace, or why a program loops.
+- What it did: it showed the three lines and kept running, until I killed it after 20 s. A program that prints is only ended by its next `print`. So `rap run bird.rap -n 29 --trace 2>&1 < matrix | head -3` took 48 s on a random 60 by 60 matrix, where the whole run takes 0.3 s untraced. On a 100 by 100 matrix with `-n 51`, which takes 4 s untraced, it was still running when I killed it after 270 s.
+
+### For the owner to decide
+
+- **A matrix without its size gets a wrong determinant, with no warning.** Unread input is ignored, as NOTES.md says. Given the rows `2 1 0`, `1 3 1` and `0 1 4` with no `3` before them, all three examples take n to be 2, print 3 and exit with 0. The determinant is 18. Should a halt mention input that's left over?
+- **`--lanes auto` can fill the host's memory when a program's bound runs away.** A program that stores 10,000 cells and then squares a number forever traps at once on 8 lanes. With `auto` it took 13 s and 2.5 GB to trap. At that rate 100,000 cells would take 25 GB. `auto` also keeps its input: 10 million small numbers took 460 MB.
+- **A summary or a trace that can't be written is lost silently.** `echo 6 | rap run factorial.rap 2>/dev/full` exits with 0, with or without `--trace`. README.md gives exit code 2 if "the output can't be written", which may mean only the numbers.
+- **Input is read a line at a time.** A number followed by a space isn't seen until its line ends, and reading the first of 10 million numbers on one line took 700 MB.
+- **Assembly whose lines end in a lone CR is taken as one line.** If it begins with a comment, it assembles to an empty program without a word.
+
+### What I tried, and found right
+
+- About 76,000 random programs against a separate Python model, for the numbers, traps, exit codes, both kinds of cycle and the largest bound. A quarter ran on small composite moduli. The rest ran with `auto`, on numbers at the range's edge and multiples of the lanes' primes: N was the fewest, `--lanes N` gave the same bytes, and one lane fewer trapped.
+- The three determinants with `auto` on 25,000 matrices, including singular, sparse, huge and scaled Hadamard ones, against exact fractions. README.md's sample runs.
+- Odd input, options and assembly: signs, CRLF, byte-order marks, other Unicode, a 10-million-digit number, and a million labels. Program files cut short or doubled, and assembling onto the source through a link.
+- Closed, full and non-blocking streams, signals, and a run that appends to its own input.
+- Large runs with `auto`: 100,000! (46 s on 48,927 lanes), bounds that outgrow 65,536 lanes, and 200,000 cells on 513 lanes (three times the memory, as README.md says).
+- The rounding that NOTES.md describes, at the end of the range and over a billion additions. It can bring an early trap, but gave no wrong number.
