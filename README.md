@@ -109,7 +109,9 @@ In assembly, `name:` is a label, `name = r3` names a register, and `;` begins a 
 
 src/plain.stet describes the processor with whole numbers and no remainders. For every decoded program, every set of moduli and every input, the machine is proved to start as that processor does, and to keep in step with it. It has the same numbers, bounds, memory and jumps, the same count of each kind of cycle, and the same traps. That covers splitting a number, the lanes' arithmetic and reconstruction, including the shortcut that reads a small number from its first few lanes.
 
-- **Every printed number is the true integer.** A run writes each one to standard output once, in decimal, and writes nothing else there. The machine only goes on once that write has succeeded. With `--lanes auto`, that no number is repeated or skipped when lanes are added is only tested.
+The proofs cover a run on one set of moduli. `--lanes auto` also repeats the run on other lanes, and that repeating is [only tested](#whats-only-tested).
+
+- **Every printed number is the true integer.** A run writes each one to standard output once, in decimal, and writes nothing else there. The machine only goes on once that write has succeeded.
 - **A bound always covers its number,** in every register and cell, and a register's bound is always in range.
 - **A range trap comes exactly when a result's bound is M/2 or more.** That bound is the sum or the product of the operands' bounds, the bound that was copied, or a whole number's own size, or what `exdiv` or `cap` gives. It's rounded up to 31 bits, which adds no more than a billionth each time. That builds up until the register is reconstructed, so a sum of billions of terms may need a `tighten`.
 - **A register isn't charged** while it holds the number that was last reconstructed from it.
@@ -117,8 +119,8 @@ src/plain.stet describes the processor with whole numbers and no remainders. For
 - **A broken promise traps at its own instruction,** and a promise that's kept is never called broken.
 - **`cap`** reconstructs nothing, takes one lane cycle, and changes no number and no other register's bound.
 - **`exdiv`** pays for and tightens only its divisor, unless that shares a factor with a modulus. It isn't charged for an inverse while the register holds the number that was last inverted from it.
-- **More lanes never hurt.** A run that doesn't trap for range prints the same numbers and ends the same way with more moduli added to its list. So if one lane fewer than N traps for range, so does every smaller count.
-- **`--lanes auto` doesn't stop short.** Its search gives a run that stayed in range, and unless that's on one lane, a replay on one lane fewer traps for range. That a replay repeats the run is only tested.
+- **More lanes never hurt.** A run that doesn't trap for range prints the same numbers and ends the same way with more moduli added to its list. So if a run traps for range, it does on fewer lanes too.
+- **`--lanes auto` finds the fewest lanes.** Only its search is proved. If each repeat of the run rightly says whether it stayed in range, the search picks a number of lanes that's enough, where one fewer isn't.
 - **The totals of cycles are exact,** and working them out can't overflow.
 - **Moduli are refused if two share a factor, and accepted if none do.** The check always ends.
 - **Decoding always ends and never panics,** whatever the bytes. A program that it accepts has no register above 15, no jump outside itself and no missing constant.
@@ -134,7 +136,7 @@ src/plain.stet describes the processor with whole numbers and no remainders. For
 
 - That the bytes decode to the instructions above, that good programs are accepted, and the assembler.
 - Reading the options and the input's numbers, and choosing primes for `--lanes`.
-- That `--lanes auto` as a whole gives what `--lanes N` does. Random programs are compared with trying each number of lanes in turn.
+- That `--lanes auto` repeats a run faithfully: it gives the program the same input again, writes no number twice and skips none, and tells a range trap from any other ending. Both the printed numbers and N depend on that. Random programs are compared with trying each number of lanes in turn.
 - The text of the summary, the trace and the traps, the largest bound that's reported, and the exit codes.
 - That the examples give the right answers, and that hadamard.rasm keeps its promises.
 
