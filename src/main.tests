@@ -4,6 +4,7 @@ import random { Rng }
 import server/scenarios { CommandResult, read_file, run_command, write_file }
 
 const square = "input r1\nmul r2, r1, r1\nprint r2\nprint r2\n"
+const unread_warning = "rap: warning: the program halted and left unread input\n"
 
 // Assembles the source into the file p, and then runs the scene.
 fn with_program(source: Str, scene: fn()) {
@@ -26,7 +27,27 @@ test "it prints exact integers, and divides the cycles" with scenarios {
 
       """
     expect run_command("run p --moduli 3,5,7", input: "\n  -7 unread")
-      == CommandResult { stdout: "49\n49\n", stderr: summary }
+      == CommandResult { stdout: "49\n49\n", stderr: unread_warning + summary }
+  })
+}
+
+test "a halt that leaves input says so, just before the summary" with scenarios {
+  with_program("input r1\nmul r1, r1, r1\nprint r1", () => {
+    clean = run_command("run p --moduli 7,11,13", input: "12 \t\n")
+    expect clean.exit_code == 0 and clean.stdout == "144\n"
+    expect clean.stderr.starts_with("lane work") and clean.stderr.contains("(1 at 9 each)")
+
+    large = "1{"0".repeat(50)}"
+    cases: List<(Str, Str, Str, Str)> = [
+      ("run p", "\n-12", " 5\n", "144\n"),
+      ("run p --lanes auto", large, " x", "1{"0".repeat(100)}\n"),
+    ]
+
+    for (command, number, rest, stdout) in cases {
+      summary = run_command(command, input: number).stderr
+      expect run_command(command, input: number + rest)
+        == CommandResult { stdout, stderr: unread_warning + summary }
+    }
   })
 }
 

@@ -59,6 +59,15 @@ expect_answer(run("factorial", [55]), math.factorial(55))
 expect_trap(run("factorial", [56]))
 expect_answer(run("factorial", [1000], "--lanes", "276"), math.factorial(1000))
 
+# A matrix without its size is taken for a smaller one, and only the warning shows that.
+for name in DETERMINANTS:
+    ran = run(name, ["2 1 0\n1 3 1\n0 1 4\n"])
+    expect_answer(ran, 3)
+    assert "unread input" in ran.stderr, ran
+    ran = run(name, ["3\n2 1 0\n1 3 1\n0 1 4\n"])
+    expect_answer(ran, 18)
+    assert "unread input" not in ran.stderr, ran
+
 # Entries from -1 to 1 give zero pivots and singular matrices.
 matrices = [random_matrix(n, largest) for n in range(8) for largest in [1, 1, 1, 1, 9, 10**30]]
 for matrix in matrices + [random_matrix(40, 99)]:
