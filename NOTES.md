@@ -17,6 +17,7 @@ None.
 11. `cap` never costs a reconstruction. `exdiv` reconstructs only its divisor, unless that shares a factor with a modulus.
 12. Once I've paid to invert a register, I don't pay again until it changes.
 13. The number of lanes that `--lanes auto` reports is the fewest. Asking for that many gives the same numbers, exit code, trap and summary, and one lane fewer traps for range.
+14. A run that halts with input unread always says so, once, and no other run does. That's within README.md's limits: the program has read something, and from a pipe or a terminal only the last line that it read counts. A run never waits for input that its program didn't ask for.
 
 ## Other rules
 - A bound keeps 31 significant bits and rounds up, by up to a billionth at each step. So a number that's that close to the end of a large range traps, although it would fit. Over a billion steps with no reconstruction, rounding alone can double a bound.
@@ -28,7 +29,9 @@ None.
 - Division by zero, an address outside memory, an index that overflows and `input` after the last number all trap.
 - The remainder from `mod` has the divisor's sign.
 - The cycles are reported after a trap too. The instruction that trapped takes no lane cycle, but pays for what it reconstructed. An `exdiv` that traps inverts nothing.
-- Input that the program never reads is ignored, and a program may run forever.
+- A program may run forever.
+- Whitespace in the input is a space, a tab, an LF, a CR or a form feed, both between numbers and in what's left unread.
+- A file counts as one for the warning even if a script has read part of it first. What's added to it during the run may not count. If the rest of it can't be read, that's reported with exit code 2, as for any input.
 - A run that's killed reports no cycles. A kill or a full disk during a write can cut that number short, and its line then has no newline.
 - A jump's target may be an instruction's number, counted from 0, as it is in a trace or a trap.
 - `--lanes auto` doesn't wait for the end of the input, or for the number of lanes to be settled. It reads each number when the program asks, and writes each as it's printed, so rule 8 holds even if the program never halts.

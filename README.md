@@ -51,6 +51,12 @@ To watch 6! outgrow three small lanes:
 
 Each number goes to standard output as soon as it's printed, and all else goes to standard error. The exit code is 0 after a halt, 1 after a trap, and 2 if an option, a file or the input is refused, or the output can't be written. A closed pipe, as after `| head`, ends the run quietly with 141.
 
+### Unread input
+
+If a program halts and leaves input, as when a matrix is given without its size, a warning of "unread input" comes just before the summary. The exit code is still 0. Anything but whitespace counts. There's no warning after a trap or a refusal, or if the program read nothing.
+
+If the input is redirected from a file, all the rest of the file counts. **From a pipe or a terminal, only the rest of the last line that was read counts,** since a run never waits for input that its program didn't ask for. So `< matrix.txt` catches an extra row, and `cat matrix.txt |` doesn't.
+
 ### Choosing the lanes
 
 `--lanes auto`, or `-n auto`, means `--lanes N`, where N is the fewest lanes on which this program with this input doesn't trap for range. The numbers, the exit code, any trap's message and the summary are those of that run, and the summary names N. **Finding N is the emulator's work, and isn't in the cycles.**
@@ -137,6 +143,7 @@ The proofs cover a run on one set of moduli. `--lanes auto` also repeats the run
 - That the bytes decode to the instructions above, that good programs are accepted, and the assembler.
 - Reading the options and the input's numbers, and choosing primes for `--lanes`.
 - That `--lanes auto` repeats a run faithfully: it gives the program the same input again, writes no number twice and skips none, and tells a range trap from any other ending. Both the printed numbers and N depend on that. Random programs are compared with trying each number of lanes in turn.
+- The warning of unread input, and that looking for it never waits. Random inputs are given by files, pipes and terminals.
 - The text of the summary, the trace and the traps, the largest bound that's reported, and the exit codes.
 - That the examples give the right answers, and that hadamard.rasm keeps its promises.
 

@@ -119,9 +119,14 @@ fn parse_modulus(word: Str) -> Modulus? { Modulus.of(try word.to_int()) }
 
 // Returns the exit code. Only a closed pipe, as after `| head`, ends a run without its cycles.
 fn run(take loaded: Machine, options: RunOptions) -> u8 {
-  var machine = loaded, exit_code: u8 = 0, is_in_range = true
+  var machine = loaded, numbers = Input(), exit_code: u8 = 0, is_in_range = true, warning = ""
   var history = if options.lanes == :auto { some(History()) } else { none }
-  run_and_widen(edit machine, edit history, options.trace) catch e {
+  {
+    run_and_widen(edit machine, edit numbers, edit history, options.trace)
+    if numbers.has_leftovers() {
+      warning = "rap: warning: the program halted and left unread input\n"
+    }
+  } catch e {
     exit_code = match e {
       Trap(trap) => {
         is_in_range = trap is not :out_of_range(..)
@@ -134,15 +139,19 @@ fn run(take loaded: Machine, options: RunOptions) -> u8 {
   }
 
   if is_in_range and history is some(past) { machine = search.narrowest(machine, past) }
-  io.print_error(report.summary(machine))
+  io.print_error(warning + report.summary(machine))
   exit_code
 }
 
 // Only `--lanes auto` keeps a history. With one, a run that traps for range is replayed on twice
 // the lanes, and carries on from there. So it reads and writes each number once, and as soon as
 // usual.
-fn run_and_widen(edit machine: Machine, edit history: History?, is_traced: Bool) {
-  var numbers = Input(io.stdin())
+fn run_and_widen(
+  edit machine: Machine,
+  edit numbers: Input,
+  edit history: History?,
+  is_traced: Bool,
+) {
   loop {
     {
       if history is some(past) { past.replay(edit machine) }

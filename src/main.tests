@@ -233,7 +233,7 @@ test "auto reads and prints each number once, however the input ends" with scena
   })
 }
 
-test "auto ignores input that isn't read" with scenarios {
+test "auto needs no lanes for input that isn't read" with scenarios {
   with_program(square, () => {
     expect run_auto("-7 1{"0".repeat(100)} unread", 1).stdout == "49\n49\n"
   })
