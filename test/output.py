@@ -62,3 +62,15 @@ with subprocess.Popen(command, **pipes, bufsize=0) as echo:
         assert echo.stderr.read().endswith(b" on 30 lanes\n")
     finally:
         echo.kill()
+
+# A reader that has had enough of the trace ends the run too, wherever the numbers go.
+command = command_for("again: jmp again", "--trace")
+for pipes in [dict(stdout=subprocess.PIPE, stderr=subprocess.STDOUT), dict(stderr=subprocess.PIPE)]:
+    with subprocess.Popen(command, **pipes) as spin:
+        try:
+            trace = spin.stdout or spin.stderr
+            assert [trace.readline() for _ in range(3)] == [b"   0  jmp 0\n"] * 3
+            trace.close()
+            assert spin.wait(20) == 141
+        finally:
+            spin.kill()
