@@ -6,6 +6,7 @@
 import cli
 import io
 import system
+import unix
 import ./assembler
 import ./history { History }
 import ./input { Input }
@@ -185,6 +186,16 @@ fn run_to_end(edit machine: Machine, edit numbers: Input, edit history: History?
 
   claim if succeeds { io.write_stdout never failed }
   claim never uses Stdout except [io.write_stdout]
+
+  // Nor does a traced run go on, or halt, until each instruction's line has been written.
+  claim before Machine.run {
+    if is_traced {
+      after Machine.run returned _ { Stderr.write returned :done }
+    }
+  }
+
+  claim before Machine.run { Stderr.write never returned :failed(_) }
+  claim if succeeds { Stderr.write never returned :failed(_) }
 
   // The run only ends without a failure when the machine halts.
   claim if succeeds { last Machine.run returned :halted }
