@@ -18,6 +18,7 @@ None.
 12. Once I've paid to invert a register, I don't pay again until it changes.
 13. The number of lanes that `--lanes auto` reports is the fewest. Asking for that many gives the same numbers, exit code, trap and summary, and one lane fewer traps for range.
 14. A run that halts with input unread always says so, once, and no other run does. That's within README.md's limits: the program has read something, and from a pipe or a terminal only the last line that it read counts. A run never waits for input that its program didn't ask for.
+15. A traced run stops at the first line of trace that can't be written.
 
 ## Other rules
 - A bound keeps 31 significant bits and rounds up, by up to a billionth at each step. So a number that's that close to the end of a large range traps, although it would fit. Over a billion steps with no reconstruction, rounding alone can double a bound.

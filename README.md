@@ -49,7 +49,7 @@ To watch 6! outgrow three small lanes:
 | `--lanes auto` | The [fewest lanes](#choosing-the-lanes) on which the run doesn't trap for range. It's refused with `--moduli` or `--trace`. |
 | `--trace` | Shows each instruction, with its first register's remainders and bound. |
 
-Each number goes to standard output as soon as it's printed, and all else goes to standard error. The exit code is 0 after a halt, 1 after a trap, and 2 if an option, a file or the input is refused, or the output can't be written. A closed pipe, as after `| head`, ends the run quietly with 141.
+Each number goes to standard output as soon as it's printed, and all else goes to standard error. The exit code is 0 after a halt, 1 after a trap, and 2 if an option, a file or the input is refused, or the output can't be written. A number or a line of trace that meets a closed pipe, as after `| head`, ends the run quietly with 141.
 
 ### Unread input
 
@@ -118,6 +118,7 @@ src/plain.stet describes the processor with whole numbers and no remainders. For
 The proofs cover a run on one set of moduli. `--lanes auto` also repeats the run on other lanes, and that repeating is [only tested](#whats-only-tested).
 
 - **Every printed number is the true integer.** A run writes each one to standard output once, in decimal, and writes nothing else there. The machine only goes on once that write has succeeded.
+- **A traced run stops if its trace is lost.** The machine only goes on once the write of an instruction's line has succeeded.
 - **A bound always covers its number,** in every register and cell, and a register's bound is always in range.
 - **A range trap comes exactly when a result's bound is M/2 or more.** That bound is the sum or the product of the operands' bounds, the bound that was copied, or a whole number's own size, or what `exdiv` or `cap` gives. It's rounded up to 31 bits, which adds no more than a billionth each time. That builds up until the register is reconstructed, so a sum of billions of terms may need a `tighten`.
 - **A register isn't charged** while it holds the number that was last reconstructed from it.

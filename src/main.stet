@@ -219,7 +219,14 @@ fn run_to_end(edit machine: Machine, edit numbers: Input, edit history: History?
       :out_of_steps => {}
     }
 
-    if is_traced { io.print_error(report.trace_line(machine, at, before)) }
+    if is_traced { print_to_stderr(report.trace_line(machine, at, before)) }
+  }
+}
+
+// Unlike `io.print_error`, this fails if the text can't be written.
+fn print_to_stderr(text: Str) {
+  if Stderr.write("{text}\n") is :failed(reason) {
+    fail io.Error { path: "standard error", reason }
   }
 }
 
