@@ -1,5 +1,5 @@
 #!/usr/bin/env python3
-# Checks that no number which the built program, $PROGRAM, has printed is lost without a word.
+# Checks that no number, trace or summary of the built program, $PROGRAM, is lost without a word.
 import os
 import select
 import subprocess
@@ -74,3 +74,20 @@ for pipes in [dict(stdout=subprocess.PIPE, stderr=subprocess.STDOUT), dict(stder
             assert spin.wait(20) == 141
         finally:
             spin.kill()
+
+# Each case gives the exit code and the numbers when standard error is a full disk, and when it's a
+# closed pipe. The second number of "6 7" brings a warning.
+for rest, options, on_full, on_closed in [
+    ("halt", [], (2, b"6\n"), (0, b"6\n")),
+    ("halt", ["--lanes", "auto"], (2, b"6\n"), (0, b"6\n")),
+    ("div r0, r0, r0", [], (1, b"6\n"), (1, b"6\n")),
+    ("halt", ["--trace"], (2, b""), (141, b"")),
+]:
+    command = command_for(f"input r1 / print r1 / {rest}", *options)
+    reader, writer = os.pipe()
+    os.close(reader)
+    with open("/dev/full", "wb") as full, open(writer, "wb") as closed:
+        for stderr, expected in [(full, on_full), (closed, on_closed)]:
+            for text in [b"6\n", b"6 7\n"]:
+                ran = subprocess.run(command, input=text, stdout=subprocess.PIPE, stderr=stderr, timeout=20)
+                assert (ran.returncode, ran.stdout) == expected, (ran, rest, text, expected)
