@@ -120,6 +120,19 @@ fn parse_modulus(word: Str) -> Modulus? { Modulus.of(try word.to_int()) }
 
 // Returns the exit code. Only a closed pipe, as after `| head`, ends a run without its cycles.
 fn run(take loaded: Machine, options: RunOptions) -> u8 {
+  // Exit code 0 means that the program halted, and that its numbers, trace and summary were all
+  // written, unless the summary's reader had gone.
+  claim if result == 0 { run_and_widen returned _ }
+  claim if result == 0 {
+    last report.summary returned summary
+      and last Stderr.write(bytes) returned written
+      and bytes.ends_with("{summary}\n")
+      and written is :done | :failed(:closed)
+  }
+
+  // A trap is never mistaken for anything else, whatever happens to its report.
+  claim if run_and_widen failed Trap(_) { result == exit_trapped }
+
   var machine = loaded, numbers = Input(), exit_code: u8 = 0, is_in_range = true, warning = ""
   var history = if options.lanes == :auto { some(History()) } else { none }
   {
@@ -153,6 +166,11 @@ fn run_and_widen(
   edit history: History?,
   is_traced: Bool,
 ) {
+  claim if succeeds { last Machine.run returned :halted }
+  claim if succeeds {
+    io.write_stdout never failed and Stderr.write never returned :failed(_)
+  }
+
   loop {
     {
       if history is some(past) { past.replay(edit machine) }

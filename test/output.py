@@ -1,6 +1,7 @@
 #!/usr/bin/env python3
 # Checks that no number, trace or summary of the built program, $PROGRAM, is lost without a word.
 import os
+import resource
 import select
 import subprocess
 from pathlib import Path
@@ -91,3 +92,24 @@ for rest, options, on_full, on_closed in [
             for text in [b"6\n", b"6 7\n"]:
                 ran = subprocess.run(command, input=text, stdout=subprocess.PIPE, stderr=stderr, timeout=20)
                 assert (ran.returncode, ran.stdout) == expected, (ran, rest, text, expected)
+
+
+# Standard error is a file with room for that many bytes. Python ignores SIGXFSZ, and passes that on.
+def run_with_room(command, room):
+    with open("log", "wb") as log:
+        ran = subprocess.run(
+            command, input=b"6 7\n", stdout=subprocess.PIPE, stderr=log, timeout=20, restore_signals=False,
+            preexec_fn=lambda: resource.setrlimit(resource.RLIMIT_FSIZE, (room, room)),
+        )
+    return ran.returncode, ran.stdout, Path("log").read_bytes()
+
+
+# At whichever byte the room runs out, the run stops there, and the exit code says so.
+for rest, exit_code, after_trace in [("halt", 0, 2), ("div r0, r0, r0", 1, 1)]:
+    command = command_for(f"input r1 / print r1 / print r1 / {rest}", "--trace")
+    whole = subprocess.run(command, input=b"6 7\n", capture_output=True, timeout=20).stderr
+    assert run_with_room(command, len(whole)) == (exit_code, b"6\n6\n", whole)
+    for room in range(len(whole)):
+        numbers = b"6\n" * min(whole[:room].count(b"\n"), 2)
+        expected = (2 if room < whole.index(b"rap: ") else after_trace, numbers, whole[:room])
+        assert run_with_room(command, room) == expected, (rest, room)
