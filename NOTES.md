@@ -19,6 +19,7 @@ None.
 13. The number of lanes that `--lanes auto` reports is the fewest. Asking for that many gives the same numbers, exit code, trap and summary, and one lane fewer traps for range.
 14. A run that halts with input unread always says so, once, and no other run does. That's within README.md's limits: the program has read something, and from a pipe or a terminal only the last line that it read counts. A run never waits for input that its program didn't ask for.
 15. A traced run stops at the first line of trace that can't be written.
+16. Exit code 0 means that every number, line of trace and summary was written, unless the summary's reader had gone.
 
 ## Other rules
 - A bound keeps 31 significant bits and rounds up, by up to a billionth at each step. So a number that's that close to the end of a large range traps, although it would fit. Over a billion steps with no reconstruction, rounding alone can double a bound.

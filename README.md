@@ -49,7 +49,12 @@ To watch 6! outgrow three small lanes:
 | `--lanes auto` | The [fewest lanes](#choosing-the-lanes) on which the run doesn't trap for range. It's refused with `--moduli` or `--trace`. |
 | `--trace` | Shows each instruction, with its first register's remainders and bound. |
 
-Each number goes to standard output as soon as it's printed, and all else goes to standard error. The exit code is 0 after a halt, 1 after a trap, and 2 if an option, a file or the input is refused, or the output can't be written. A number or a line of trace that meets a closed pipe, as after `| head`, ends the run quietly with 141.
+Each number goes to standard output as soon as it's printed, and all else goes to standard error. The exit code is 0 after a halt, 1 after a trap, and 2 if an option, a file or the input is refused, or the output can't be written:
+
+| What can't be written | On a closed pipe, as after `\| head` | Otherwise, as on a full disk |
+|-|-|-|
+| A number or a line of trace | The run ends quietly with 141 | The run stops there with 2 |
+| The summary or a warning | The exit code is unchanged | A run that halted exits with 2, and one that trapped still with 1 |
 
 ### Unread input
 
@@ -119,6 +124,7 @@ The proofs cover a run on one set of moduli. `--lanes auto` also repeats the run
 
 - **Every printed number is the true integer.** A run writes each one to standard output once, in decimal, and writes nothing else there. The machine only goes on once that write has succeeded.
 - **A traced run stops if its trace is lost.** The machine only goes on once the write of an instruction's line has succeeded.
+- **A run only gives exit code 0** if the program halted, no write of a number or a line of trace failed, and the summary was written or met a closed pipe. A trap gives 1, whatever becomes of its report.
 - **A bound always covers its number,** in every register and cell, and a register's bound is always in range.
 - **A range trap comes exactly when a result's bound is M/2 or more.** That bound is the sum or the product of the operands' bounds, the bound that was copied, or a whole number's own size, or what `exdiv` or `cap` gives. It's rounded up to 31 bits, which adds no more than a billionth each time. That builds up until the register is reconstructed, so a sum of billions of terms may need a `tighten`.
 - **A register isn't charged** while it holds the number that was last reconstructed from it.
@@ -145,7 +151,7 @@ The proofs cover a run on one set of moduli. `--lanes auto` also repeats the run
 - Reading the options and the input's numbers, and choosing primes for `--lanes`.
 - That `--lanes auto` repeats a run faithfully: it gives the program the same input again, writes no number twice and skips none, and tells a range trap from any other ending. Both the printed numbers and N depend on that. Random programs are compared with trying each number of lanes in turn.
 - The warning of unread input, and that looking for it never waits. Random inputs are given by files, pipes and terminals.
-- The text of the summary, the trace and the traps, the largest bound that's reported, and the exit codes.
+- The text of the summary, the trace and the traps, the largest bound that's reported, and the rest of what's said about exit codes.
 - That the examples give the right answers, and that hadamard.rasm keeps its promises.
 
 Random programs are compared after each instruction with the plain machine in src/model.tests, for what they print, their remainders, their bounds, both kinds of cycle and their traps. They draw on every instruction and register, jump both ways, and run under up to 26 moduli. The examples are compared with Python's integers.

@@ -153,7 +153,10 @@ fn run(take loaded: Machine, options: RunOptions) -> u8 {
   }
 
   if is_in_range and history is some(past) { machine = search.narrowest(machine, past) }
-  io.print_error(warning + report.summary(machine))
+  print_to_stderr(warning + report.summary(machine)) catch e {
+    if exit_code == 0 and e.reason is not :closed { return complain(exit_refused, "{e}") }
+  }
+
   exit_code
 }
 
