@@ -86,6 +86,23 @@ test "a bad file is refused" with scenarios {
   })
 }
 
+test "a lone CR ends a line of assembly, but not a line of input" with scenarios {
+  with_program("; c\rset r0, 3\rprint r0\r", () => {
+    expect run_command("run p").stdout == "3\n"
+
+    write_file(
+      "source",
+      "; Squares a number.\rinput r1 ; the number\rmul r1, r1, r1\r\n; Shows it.\nprint r1\r",
+    )
+    expect run_command("asm source -o p") == CommandResult {}
+    expect run_command("run p --moduli 7,11,13", input: "12 \t\n").stdout == "144\n"
+    expect run_command("run p", input: "\r\rx").stderr.starts_with("rap: line 1 of the input")
+
+    write_file("source", "; c\rset r0, 3\r\n\rprnt r0\n")
+    expect run_command("asm source -o q") == refusal("line 4: 'prnt' isn't an instruction")
+  })
+}
+
 test "input that isn't an integer stops the run" with scenarios {
   with_program("again: input r0\nprint r0\njmp again", () => {
     ran = run_command("run p -m 101", input: "1 +2\r\n3.5")
