@@ -109,6 +109,35 @@ test "a mistake is reported with its line" {
   expect mistake_in("1a: halt") == "line 1: '1a' can't be a name"
 }
 
+type Line = blank | comment | bare(Register) | remarked(Register)
+
+table Ending | text: Str {
+  lf         | "\n"
+  cr_lf      | "\r\n"
+  cr         | "\r"
+}
+
+test "however lines end, each instruction is kept and each line is counted" (
+  lines: List<(Line, Ending)>,
+) {
+  var source = "", instructions = List<Text>()
+  for (line, ending) in lines {
+    source.add(match line {
+      // With nothing between them, a CR and an LF would be one ending.
+      :blank => if source.ends_with("\r") and ending is :lf { " " } else { "" }
+      :comment => "; halt"
+      :bare(register) => "print r{register}"
+      :remarked(register) => "print r{register} ; halt"
+    })
+
+    source.add(ending.text)
+    if line is :bare(register) | :remarked(register) { instructions.push("print r{register}") }
+  }
+
+  expect listing(source) == instructions
+  expect mistake_in("{source}fly") == "line {lines.size + 1}: 'fly' isn't an instruction"
+}
+
 test "whatever assembles can be decoded" (source: Text) {
   bytes = assemble(source) catch _ { return }
   _ = Program.decode(bytes)
