@@ -106,7 +106,7 @@ With k lanes, an instruction takes one lane cycle, or k for `input`, `div` and `
 | 32 | `xaddi xd, xa, W` | xd = xa + W | |
 | 34 | `xjlt xa, xb, label` | Jumps if xa < xb | |
 
-In assembly, `name:` is a label, `name = r3` names a register, and `;` begins a comment. The opcodes above are in hex, and the top of src/program.stet gives the layout of the bytes.
+In assembly, `name:` is a label, `name = r3` names a register, and `;` begins a comment. A line ends with LF, CR LF or a lone CR, in any mixture. The opcodes above are in hex, and the top of src/program.stet gives the layout of the bytes.
 
 ### Promises
 

@@ -20,9 +20,11 @@ type Names = Map<Text, Meaning>
 const name_characters = ascii_set_where(c => c is 'a'..='z' | 'A'..='Z' | '0'..='9' | '_')
 
 pub fn assemble(source: Str) -> List<u8> fails Mistake {
+  text = source.replace("\r\n", "\n").replace("\r", "\n")  // A lone CR ends a line too.
+
   // Names are collected first, since a jump may come before its label.
   var names = register_names(), statements = List<Statement>()
-  for index, line in source.lines() {
+  for index, line in text.lines() {
     if parse_line(line, index + 1, statements.size, edit names) is some(statement) {
       statements.push(statement)
     }
