@@ -74,6 +74,29 @@ test "bad moduli are refused before the run" with scenarios {
   })
 }
 
+test "an option that's given twice is refused, in either form" with scenarios {
+  with_program("print r0", () => {
+    cases: List<(Str, Str)> = [
+      ("run p -m 7 -m 11 -m 13", "--moduli"),
+      ("run p -m 6,9 -m 251", "--moduli"),
+      ("run --moduli=7 p -m7", "--moduli"),
+      ("run p --lanes auto -n 3", "--lanes"),
+      ("run p -n 3 --lanes 3", "--lanes"),
+      ("run p --trace --trace", "--trace"),
+      ("run p -t -n 3 --trace", "--trace"),
+      ("run p -tt", "--trace"),
+      ("asm source -o a --out b", "--out"),
+      ("asm source -o a -o a", "--out"),
+    ]
+
+    for (command, option) in cases {
+      expect run_command(command) == refusal("{option} was given twice (see --help)")
+    }
+
+    expect read_file("a") is none and read_file("b") is none
+  })
+}
+
 test "a bad file is refused" with scenarios {
   with_program("print r0", () => {
     expect run_command("run gone -m 7") == refusal("\"gone\": no such file or folder")
