@@ -97,6 +97,30 @@ test "an option that's given twice is refused, in either form" with scenarios {
   })
 }
 
+// The options come from the help, so a new one is covered too.
+test "no option can be repeated" with scenarios {
+  command = each("run p", "asm source")
+  with_program("print r0", () => {
+    help = run_command("{command} --help").stdout
+    options =
+      help.lines().filter(line => line.trim().starts_with("-") and not line.contains("--help"))
+    expect not options.is_empty()
+    for option in options {
+      // This is like "-m, --moduli LIST", or "-t, --trace".
+      words = option.trim().cut_text("  ").0.words().map(word => word.trim_suffix(","))
+      names = words.filter(word => word.starts_with("-"))
+      value = if names.size < words.size { "7" } else { "" }
+      for first in names {
+        expect run_command("{command} {first} {value}").exit_code == 0
+        for second in names {
+          expect run_command("{command} {first} {value} {second} {value}")
+            == refusal("{names[names.size - 1]} was given twice (see --help)")
+        }
+      }
+    }
+  })
+}
+
 test "a bad file is refused" with scenarios {
   with_program("print r0", () => {
     expect run_command("run gone -m 7") == refusal("\"gone\": no such file or folder")
