@@ -49,6 +49,8 @@ To watch 6! outgrow three small lanes:
 | `--lanes auto` | The [fewest lanes](#choosing-the-lanes) on which the run doesn't trap for range. It's refused with `--moduli` or `--trace`. |
 | `--trace` | Shows each instruction, with its first register's remainders and bound. |
 
+An option that's given twice is refused, even with the same value. So is a second `--out` for `asm`.
+
 Each number goes to standard output as soon as it's printed, and all else goes to standard error. The exit code is 0 after a halt, 1 after a trap, and 2 if an option, a file or the input is refused, or the output can't be written:
 
 | What can't be written | On a closed pipe, as after `\| head` | Otherwise, as on a full disk |

@@ -83,7 +83,7 @@ fn main() -> u8 {
   // Apart from a program's numbers, standard output only gets the help, or the bytes from `asm`.
   claim never uses Stdout except [run_to_end, cli.read, cli.report, assemble_file]
 
-  command = cli.read<Command>("rap") catch e { return cli.report(e) }
+  command = read_command() catch e { return cli.report(e) }
   match command {
     :run(file, options) => {
       machine = load(file, options) catch e { return complain(exit_refused, "{e}") }
@@ -94,6 +94,25 @@ fn main() -> u8 {
       0
     }
   }
+}
+
+fn read_command() -> Command {
+  command = cli.read<Command>("rap", reject_repeats: true)
+  if count_trace_flags() > 1 { fail cli.invalid("rap", "--trace was given twice") }
+  command
+}
+
+// `reject_repeats` lets a flag be repeated, and if it were a List, the help would say that it can
+// be. In a command line that's been accepted, each word before `--` that begins with -t is options.
+fn count_trace_flags() -> Int {
+  var count = 0
+  for word in Env.args() {
+    if word == "--" { break }
+    if word == "--trace" { count += 1 }
+    if word.starts_with("-t") { count += word.skip(1, "t") - 1 }  // -ttn3 has two.
+  }
+
+  count
 }
 
 fn assemble_file(source: cli.File, out: cli.File) {

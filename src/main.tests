@@ -85,6 +85,7 @@ test "an option that's given twice is refused, in either form" with scenarios {
       ("run p --trace --trace", "--trace"),
       ("run p -t -n 3 --trace", "--trace"),
       ("run p -tt", "--trace"),
+      ("run p -ttn3", "--trace"),
       ("asm source -o a --out b", "--out"),
       ("asm source -o a -o a", "--out"),
     ]
@@ -94,6 +95,10 @@ test "an option that's given twice is refused, in either form" with scenarios {
     }
 
     expect read_file("a") is none and read_file("b") is none
+
+    // A file's name isn't an option.
+    expect run_command("asm source -o-tt") == CommandResult {}
+    expect run_command("run -tn3 -- -tt").exit_code == 0
   })
 }
 
