@@ -34,7 +34,7 @@ None.
 - A program may run forever.
 - Whitespace in the input is a space, a tab, an LF, a CR or a form feed, both between numbers and in what's left unread.
 - A lone CR ends a line only in assembly. In the input it's just whitespace.
-- A file counts as one for the warning even if a script has read part of it first. What's added to it during the run may not count. If the rest of it can't be read, that's reported with exit code 2, as for any input.
+- All the rest of an input file counts as unread even if a script read part of it before the run. What's added to it during the run may not count. If the rest of it can't be read, that's reported with exit code 2, as for any input.
 - A run that's killed reports no cycles. A kill or a full disk during a write can cut that number short, and its line then has no newline.
 - A jump's target may be an instruction's number, counted from 0, as it is in a trace or a trap.
 - `--lanes auto` doesn't wait for the end of the input, or for the number of lanes to be settled. It reads each number when the program asks, and writes each as it's printed, so rule 8 holds even if the program never halts.

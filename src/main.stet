@@ -102,8 +102,8 @@ fn read_command() -> Command {
   command
 }
 
-// `reject_repeats` lets a flag be repeated, and if it were a List, the help would say that it can
-// be. In a command line that's been accepted, each word before `--` that begins with -t is options.
+// `reject_repeats` lets a flag through, and for a List<Bool> the help would say "can be repeated".
+// The command line has been accepted, so no value or operand before `--` can look like this flag.
 fn count_trace_flags() -> Int {
   var count = 0
   for word in Env.args() {
@@ -137,7 +137,7 @@ fn parse_moduli(list: Str) -> List<Modulus> {
 
 fn parse_modulus(word: Str) -> Modulus? { Modulus.of(try word.to_int()) }
 
-// Returns the exit code. Only a closed pipe, as after `| head`, ends a run without its cycles.
+// Returns the exit code. Only a closed pipe, as after `| head`, makes it skip the summary.
 fn run(take loaded: Machine, options: RunOptions) -> u8 {
   // Exit code 0 means that the program halted, and that its numbers, trace and summary were all
   // written, unless the summary's reader had gone.
