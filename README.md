@@ -84,6 +84,8 @@ There are 16 number registers, `r0` to `r15`, and 1,048,576 memory cells, each w
 
 If the moduli's product is M, the range is every number whose size is less than M/2. Adding or subtracting adds the bounds, and multiplying multiplies them. An instruction traps if its result's bound is beyond the range. Reconstruction shrinks a register's bound to its number's real size, so `tighten` trades cycles for room.
 
+A bound keeps 31 significant bits, and each step rounds it up by no more than a billionth. So a number that's that close to the end of a large range traps, although it would fit. The rounding builds up until the register is reconstructed, and over a billion steps it can double a bound.
+
 With k lanes, an instruction takes one lane cycle, or k for `input`, `div` and `mod`, which feed a whole number into the lanes. Each register that it reconstructs costs k² more, unless it still holds the number that was last reconstructed from it.
 
 | Opcode | Instruction | What it does | Reconstructs |
@@ -128,7 +130,7 @@ The proofs cover a run on one set of moduli. `--lanes auto` also repeats the run
 - **A traced run stops if its trace is lost.** The machine only goes on once the write of an instruction's line has succeeded.
 - **A run only gives exit code 0** if the program halted, no write of a number or a line of trace failed, and the summary was written or met a closed pipe. A trap gives 1, whatever becomes of its report.
 - **A bound always covers its number,** in every register and cell, and a register's bound is always in range.
-- **A range trap comes exactly when a result's bound is M/2 or more.** That bound is the sum or the product of the operands' bounds, the bound that was copied, or a whole number's own size, or what `exdiv` or `cap` gives. It's rounded up to 31 bits, which adds no more than a billionth each time. That builds up until the register is reconstructed, so a sum of billions of terms may need a `tighten`.
+- **A range trap comes exactly when a result's bound is M/2 or more.** That bound is the sum or the product of the operands' bounds, the bound that was copied, or a whole number's own size, or what `exdiv` or `cap` gives. It's rounded up to 31 bits, which adds no more than a billionth each time.
 - **A register isn't charged** while it holds the number that was last reconstructed from it.
 - **Adding, subtracting and multiplying** reconstruct nothing, and take one lane cycle.
 - **A broken promise traps at its own instruction,** and a promise that's kept is never called broken.
