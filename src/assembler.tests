@@ -1,9 +1,5 @@
+import ./helpers { listing }
 import ./program { Program }
-
-fn listing(source: Str) -> List<Text> {
-  decoded = Program.decode(assemble(source))
-  List.filled_by(decoded.instructions.size, at => decoded.describe(at))
-}
 
 fn mistake_in(source: Str) -> Text {
   _ = assemble(source) catch mistake { return "{mistake}" }
@@ -50,7 +46,7 @@ test "every instruction has the bytes that README.md gives" {
 
   expect cases.size == Op.all.size
   for (line, bytes) in cases {
-    expect assemble(line)[8..] == bytes and listing(line) == [line]
+    expect assemble(line)[8..] == bytes and listing(assemble(line)) == [line]
   }
 }
 
@@ -64,13 +60,13 @@ test "labels, names, comments and spacing" {
     next: jmp top
     end:
     """
-  expect listing(source) == ["add r3, r3, r1", "jeq r3, r0, 3", "jmp 0"]
-  expect listing("").is_empty()
+  expect listing(assemble(source)) == ["add r3, r3, r1", "jeq r3, r0, 3", "jmp 0"]
+  expect listing(assemble("")).is_empty()
 }
 
 test "a name may be the same as an instruction's" {
-  expect listing("cap = r3\ncap cap, r1") == ["cap r3, r1"]
-  expect listing("exdiv: jmp exdiv") == ["jmp 0"]
+  expect listing(assemble("cap = r3\ncap cap, r1")) == ["cap r3, r1"]
+  expect listing(assemble("exdiv: jmp exdiv")) == ["jmp 0"]
 }
 
 test "every instruction reads back as it was written" (op: Op, first: Register, word: i32, n: Int) {
@@ -83,12 +79,12 @@ test "every instruction reads back as it was written" (op: Op, first: Register, 
   })
 
   line = "{op.name} {operands.join(", ")}"
-  expect listing(line) == [line.trim()]
+  expect listing(assemble(line)) == [line.trim()]
 }
 
 test "a constant can have any length" {
   line = "set r0, -{"9".repeat(6000)}"
-  expect listing(line) == [line]
+  expect listing(assemble(line)) == [line]
 }
 
 test "a mistake is reported with its line" {
@@ -134,7 +130,7 @@ test "however lines end, each instruction is kept and each line is counted" (
     if line is :bare(register) | :remarked(register) { instructions.push("print r{register}") }
   }
 
-  expect listing(source) == instructions
+  expect listing(assemble(source)) == instructions
   expect mistake_in("{source}fly") == "line {lines.size + 1}: 'fly' isn't an instruction"
 }
 

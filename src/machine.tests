@@ -1,12 +1,11 @@
 import big
-import ./assembler
+import ./helpers { small_machine }
 
 data Outcome { printed: Text, trap: Text = "", lane_cycles: Int, reconstruction_cycles: Int }
 
-// Runs instructions that are separated by slashes, on three lanes whose range is -494 to 494.
+// The range is -494 to 494.
 fn outcome(source: Str, input: [Int] = []) -> Outcome {
-  decoded = Program.decode(assembler.assemble(source.replace("/", "\n")))
-  var machine = Machine(decoded, Moduli([9, 10, 11]))
+  var machine = small_machine(source)
   var printed = List<Text>(), taken = 0, trap = ""
   {
     loop {

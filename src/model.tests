@@ -1,12 +1,12 @@
 // Compares the machine, after each instruction, with a plain one that keeps whole numbers.
 import big { Integer }
 import random { Rng }
-import ./assembler
 import ./bound { Bound }
+import ./helpers { program_of }
 import ./lanes { max_modulus }
 import ./machine { Machine, Trap }
 import ./moduli { Moduli, Modulus }
-import ./program { Op, Program, Register }
+import ./program { Op, Register }
 
 // An instruction, which only uses the fields that its operands call for.
 data Line { op: Op, registers: [Register; 3], word: i32, constant: Integer, target: u8 }
@@ -208,7 +208,7 @@ type Session { emulator: Machine, input: List<Integer>, printed: List<Integer> =
 
 fn Session.new(trial: Trial) -> Session {
   source = trial.lines.map(line => source_of(line, trial.lines.size)).join("\n")
-  emulator = Machine(Program.decode(assembler.assemble(source)), Moduli(trial.moduli))
+  emulator = Machine(program_of(source), Moduli(trial.moduli))
   Session { emulator, input: trial.input.reversed() }
 }
 

@@ -1,3 +1,5 @@
+import ./helpers { listing }
+
 // This has every kind of operand.
 const sample: [u8] = [
   'R', 'A', 'P', '1', 4, 0, 0, 0,
@@ -7,10 +9,6 @@ const sample: [u8] = [
   0x21, 6, 7, 4, 0, 0, 0,
 ]
 
-fn listing(program: Program) -> List<Text> {
-  List.filled_by(program.instructions.size, at => program.describe(at))
-}
-
 fn sample_with(offset: Size, byte: u8) -> List<u8> {
   var bytes = copy sample
   bytes[offset] = byte
@@ -18,8 +16,7 @@ fn sample_with(offset: Size, byte: u8) -> List<u8> {
 }
 
 test "the format, worked by hand" {
-  expect listing(Program.decode(sample))
-    == ["set r15, -300", "mul r1, r2, r3", "xaddi x4, x5, -1", "jlt r6, r7, 4"]
+  expect listing(sample) == ["set r15, -300", "mul r1, r2, r3", "xaddi x4, x5, -1", "jlt r6, r7, 4"]
 }
 
 test "no two instructions share an opcode" {
@@ -43,6 +40,6 @@ test "a refusal says where the flaw is" {
 }
 
 test "a damaged program is refused, or else can be listed" (position: u8, byte: u8) {
-  program = Program.decode(sample_with(Int(position) % sample.size, byte)) catch _ { return }
-  expect listing(program).size == 4
+  lines = listing(sample_with(Int(position) % sample.size, byte)) catch _ { return }
+  expect lines.size == 4
 }

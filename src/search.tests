@@ -1,10 +1,9 @@
 import big
-import ./assembler
+import ./helpers { program_of }
 
-// Runs instructions that are separated by slashes on 20 lanes, and returns the fewest that will do.
+// Runs the program on 20 lanes, and returns the fewest that will do.
 fn fewest_lanes(source: Str) -> Size {
-  program = Program.decode(assembler.assemble(source.replace("/", "\n")))
-  ended = rerun(program, 20, History()) else panic("20 lanes are enough")
+  ended = rerun(program_of(source), 20, History()) else panic("20 lanes are enough")
   narrowest(ended, History()).lane_count()
 }
 
