@@ -10,14 +10,12 @@ import ./moduli { Moduli, shares_factor }
 import ./plain { Number, Registers, exactly, quotient, size_of }
 import ./program { Register, register_count }
 import ./residues { Whole, residue }
+import ./trap { Trap }
 
 pub type Slot = u32
 
 // Nothing writes to this slot.
 pub const zero_slot: Slot = register_count
-
-// A result with this bound might have wrapped around.
-pub data OutOfRange { bound: Bound }
 
 pub data Quotient { value: big.Integer, bound: Bound }
 
@@ -113,6 +111,11 @@ pub spec fn Bank.wrote(self, before: Bank, slot: Int, number: Number) -> Bool {
       }
 }
 
+// Whether nothing has changed since `before`, and the trap says that the number is out of range.
+pub spec fn Bank.refused(self, before: Bank, number: Number, trap: Trap) -> Bool {
+  identical(self, before) and trap is :out_of_range(bound, _) and bound.value() == number.bound
+}
+
 pub fn Bank.new(take moduli: Moduli) -> Bank {
   claim identical(result.moduli, moduli) and result.reconstructions == 0
   claim every paid in result.registers().paid_for { paid is none }
@@ -150,24 +153,21 @@ pub fn Bank.allocate(edit self, number: big.Integer) -> Slot {
   slot
 }
 
-pub fn Bank.assign(edit self, to: Register, number: big.Integer) fails OutOfRange {
+pub fn Bank.assign(edit self, to: Register, number: big.Integer) fails Trap {
   spec exact = exactly(number.value())
   claim if succeeds { @wrote(old self, to, exact) }
   claim succeeds == @moduli.has_room_for(exact.bound)
-  claim if fails OutOfRange(excess) {
-    excess.bound.value() == exact.bound and identical(self, old self)
-  }
+  claim if fails Trap(trap) { @refused(old self, exact, trap) }
 
   @assign_within(to, number, Bound.at_least(number.magnitude))
 }
 
-pub fn Bank.assign_within(edit self, to: Register, number: big.Integer, bound: Bound)
-    fails OutOfRange {
+pub fn Bank.assign_within(edit self, to: Register, number: big.Integer, bound: Bound) fails Trap {
   proved require bound.covers(number.value())
   spec bounded = Number { value: number.value(), bound: bound.value() }
   claim if succeeds { @wrote(old self, to, bounded) }
   claim succeeds == @moduli.has_room_for(bounded.bound)
-  claim if fails OutOfRange(excess) { excess.bound == bound and identical(self, old self) }
+  claim if fails Trap(trap) { @refused(old self, bounded, trap) }
 
   @admit(bound)
   start = @start_of(to)
@@ -177,26 +177,22 @@ pub fn Bank.assign_within(edit self, to: Register, number: big.Integer, bound: B
   @numbers = proof_only(@numbers.with_item_at(to, bounded))
 }
 
-pub inline fn Bank.move(edit self, to: Slot, from: Slot) fails OutOfRange {
+pub inline fn Bank.move(edit self, to: Slot, from: Slot) fails Trap {
   proved require to < @numbers.size, to != zero_slot, from < @numbers.size
   spec copied = old @numbers[from]
   claim if succeeds { @wrote(old self, to, copied) }
   claim succeeds == @moduli.has_room_for(copied.bound)
-  claim if fails OutOfRange(excess) {
-    excess.bound.value() == copied.bound and identical(self, old self)
-  }
+  claim if fails Trap(trap) { @refused(old self, copied, trap) }
 
   @combine(to, from, from, @bounds[from], proof_only(copied), (_, block, _) => block)
 }
 
-pub inline fn Bank.add(edit self, to: Register, a: Slot, b: Slot) fails OutOfRange {
+pub inline fn Bank.add(edit self, to: Register, a: Slot, b: Slot) fails Trap {
   proved require a < @numbers.size, b < @numbers.size
   spec sum = old @numbers[a].plus(@numbers[b])
   claim if succeeds { @wrote(old self, to, sum) }
   claim succeeds == @moduli.has_room_for(sum.bound)
-  claim if fails OutOfRange(excess) {
-    excess.bound.value() == sum.bound and identical(self, old self)
-  }
+  claim if fails Trap(trap) { @refused(old self, sum, trap) }
 
   claim @reconstructions == old @reconstructions and @latches == old @latches
 
@@ -204,14 +200,12 @@ pub inline fn Bank.add(edit self, to: Register, a: Slot, b: Slot) fails OutOfRan
   @combine(to, a, b, @bounds[a].plus(@bounds[b]), proof_only(sum), (group, x, y) => group.add(x, y))
 }
 
-pub inline fn Bank.subtract(edit self, to: Register, a: Slot, b: Slot) fails OutOfRange {
+pub inline fn Bank.subtract(edit self, to: Register, a: Slot, b: Slot) fails Trap {
   proved require a < @numbers.size, b < @numbers.size
   spec difference = old @numbers[a].minus(@numbers[b])
   claim if succeeds { @wrote(old self, to, difference) }
   claim succeeds == @moduli.has_room_for(difference.bound)
-  claim if fails OutOfRange(excess) {
-    excess.bound.value() == difference.bound and identical(self, old self)
-  }
+  claim if fails Trap(trap) { @refused(old self, difference, trap) }
 
   claim @reconstructions == old @reconstructions and @latches == old @latches
 
@@ -220,14 +214,12 @@ pub inline fn Bank.subtract(edit self, to: Register, a: Slot, b: Slot) fails Out
   @combine(to, a, b, bound, proof_only(difference), (group, x, y) => group.subtract(x, y))
 }
 
-pub inline fn Bank.multiply(edit self, to: Register, a: Slot, b: Slot) fails OutOfRange {
+pub inline fn Bank.multiply(edit self, to: Register, a: Slot, b: Slot) fails Trap {
   proved require a < @numbers.size, b < @numbers.size
   spec product = old @numbers[a].times(@numbers[b])
   claim if succeeds { @wrote(old self, to, product) }
   claim succeeds == @moduli.has_room_for(product.bound)
-  claim if fails OutOfRange(excess) {
-    excess.bound.value() == product.bound and identical(self, old self)
-  }
+  claim if fails Trap(trap) { @refused(old self, product, trap) }
 
   claim @reconstructions == old @reconstructions and @latches == old @latches
 
@@ -383,9 +375,9 @@ fn Bank.is_latched(self, register: Register) -> Bool {
 }
 
 // Every result's bound is checked here, before anything is written.
-inline fn Bank.admit(edit self, bound: Bound) fails OutOfRange {
+inline fn Bank.admit(edit self, bound: Bound) fails Trap {
   if bound.exceeds(@peak) {
-    if bound.exceeds(@moduli.limit()) { fail OutOfRange { bound } }
+    if bound.exceeds(@moduli.limit()) { fail Trap.out_of_range(bound, @moduli.limit()) }
     @peak = bound
   }
 }
@@ -399,7 +391,7 @@ inline fn Bank.combine(
   bound: Bound,
   number: ProofOnly<Number>,
   operation: fn(Group, Block, Block) -> Block,
-) fails OutOfRange {
+) fails Trap {
   proved require to < @numbers.size, to != zero_slot, a < @numbers.size, b < @numbers.size
   proved require bound.value() == number.bound and bound.covers(number.value)
   proved require every index, group in @moduli.groups {
@@ -408,7 +400,7 @@ inline fn Bank.combine(
 
   claim if succeeds { @wrote(old self, to, number) }
   claim succeeds == @moduli.has_room_for(number.bound)
-  claim if fails OutOfRange(excess) { excess.bound == bound and identical(self, old self) }
+  claim if fails Trap(trap) { @refused(old self, number, trap) }
 
   @admit(bound)
   (to_start, a_start, b_start) = (@start_of(to), @start_of(a), @start_of(b))

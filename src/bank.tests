@@ -26,12 +26,12 @@ test "arithmetic works on the remainders, and reconstructs nothing" {
 test "a bound may reach the limit, but not pass it" {
   var bank = bank_with(-26, -27)
   bank.add(3, 1, 1)
-  expect bank.add(3, 1, 2) fails OutOfRange { .. }
-  expect bank.subtract(3, 1, 2) fails OutOfRange { .. }
-  expect bank.multiply(3, 1, 2) fails OutOfRange { .. }
-  expect bank.assign(3, number(53)) fails OutOfRange { .. }
+  expect bank.add(3, 1, 2) fails Trap.out_of_range(..)
+  expect bank.subtract(3, 1, 2) fails Trap.out_of_range(..)
+  expect bank.multiply(3, 1, 2) fails Trap.out_of_range(..)
+  expect bank.assign(3, number(53)) fails Trap.out_of_range(..)
   too_large = bank.allocate(number(-53))
-  expect bank.move(3, too_large) fails OutOfRange { .. }
+  expect bank.move(3, too_large) fails Trap.out_of_range(..)
   expect bank.whole_number(3) == number(-52) and "{bank.peak}" == "52"
 }
 

@@ -3,7 +3,8 @@
 // The lanes affect a run's bounds and cycles, but not its numbers. So the repeat pauses for the
 // same reasons in the same order, unless it traps for range first.
 import big
-import ./machine { Machine, Pause, Trap }
+import ./machine { Machine, Pause }
+import ./trap { Trap }
 
 pub type History { inputs: List<big.Integer?> = [], print_count: Size = 0 }
 

@@ -1,39 +1,14 @@
 // Runs a program, and counts its cycles.
 import big
-import ./bank { Bank, OutOfRange, Slot, zero_slot }
+import ./bank { Bank, Slot, zero_slot }
 import ./bound { Bound }
 import ./cycles { Cycles }
 import ./moduli { Moduli, product_of, shares_factor }
 import ./plain { Number, Processor, Setup, Stop, exactly }
-import ./program { Instruction, Op, Program, Register, register_count }
+import ./program { Instruction, Op, Program, Register, cell_count, register_count }
+import ./trap { Trap }
 
-pub const cell_count = 1 << 20
 const inversion_cycles = 32
-
-// Why the machine stopped at an instruction that it couldn't carry out.
-pub type Trap =
-  | out_of_range(bound: Bound, limit: Bound)
-  | division_by_zero
-  | bad_address(i32)
-  | index_overflow
-  | no_more_input
-  | exceeds_cap
-  | inexact
-
-pub Trap is Shown {
-  fn text(self) -> Text {
-    match self {
-      :out_of_range(bound, limit) =>
-        "the result might wrap around: its bound is {bound}, and the range ends at {limit}"
-      :division_by_zero => "division by zero"
-      :bad_address(address) => "the address {address} isn't from 0 to {cell_count - 1}"
-      :index_overflow => "the result doesn't fit in an index register"
-      :no_more_input => "the input has no more numbers"
-      :exceeds_cap => "the number exceeds its cap"
-      :inexact => "the division isn't exact"
-    }
-  }
-}
 
 // Why `run` returned.
 pub type Pause = halted | printed(big.Integer) | wants_input | out_of_steps
@@ -128,18 +103,6 @@ spec fn Pause.plain(self) -> Stop {
   }
 }
 
-spec fn Trap.plain(self) -> Stop {
-  match self {
-    :out_of_range(bound, _) => :out_of_range(bound.value())
-    :division_by_zero => :division_by_zero
-    :bad_address(address) => :bad_address(address)
-    :index_overflow => :index_overflow
-    :no_more_input => :no_more_input
-    :exceeds_cap => :exceeds_cap
-    :inexact => :inexact
-  }
-}
-
 pub fn Machine.new(take program: Program, take moduli: Moduli) -> Machine {
   claim result.plain().setup == setup_of(program, moduli) and result.plain().is_at_start()
 
@@ -166,7 +129,7 @@ pub fn Machine.cycles(self) -> Cycles {
 }
 
 // Runs until the program halts, prints or wants input, or for `max_steps` instructions.
-pub fn Machine.run(edit self, max_steps: Size) -> Pause fails Trap {
+pub simd fn Machine.run(edit self, max_steps: Size) -> Pause fails Trap {
   // The exceptions are where a count could overflow: of cycles, reconstructions, slots or a bound's
   // bits. The recursion is big's, in dividing.
   claim never panics except [
@@ -184,7 +147,14 @@ pub fn Machine.run(edit self, max_steps: Size) -> Pause fails Trap {
   claim if succeeds { result.plain() == outcome.stop }
   claim if fails Trap(trap) { trap.plain() == outcome.stop }
 
-  @run_steps(max_steps) catch OutOfRange(excess) { fail @range_trap(excess) }
+  for done in 0..max_steps {
+    invariant identical(@plain().run(max_steps - done), outcome)
+
+    pause = @step()
+    if pause is not :out_of_steps { return pause }
+  }
+
+  :out_of_steps
 }
 
 // Completes the `input` instruction at which `run` paused. Pass none if the input has ended.
@@ -198,28 +168,8 @@ pub fn Machine.give_input(edit self, number: big.Integer?) fails Trap {
 
   instruction = @program.instructions[@at]
   if instruction.op is not :input { panic("the machine isn't waiting for input") }
-  @assign(instruction.registers[0], number else fail Trap.no_more_input) catch OutOfRange(excess) {
-    fail @range_trap(excess)
-  }
-
+  @assign(instruction.registers[0], number else fail Trap.no_more_input)
   @complete(@at + 1)
-}
-
-simd fn Machine.run_steps(edit self, max_steps: Size) -> Pause {
-  spec outcome = (old self).plain().run(max_steps)
-  claim identical(@plain(), outcome.state)
-  claim if succeeds { result.plain() == outcome.stop }
-  claim if fails Trap(trap) { trap.plain() == outcome.stop }
-  claim if fails OutOfRange(excess) { outcome.stop == :out_of_range(excess.bound.value()) }
-
-  for done in 0..max_steps {
-    invariant identical(@plain().run(max_steps - done), outcome)
-
-    pause = @step()
-    if pause is not :out_of_steps { return pause }
-  }
-
-  :out_of_steps
 }
 
 // Runs one instruction. The run can go on if this returns `out_of_steps`.
@@ -228,7 +178,6 @@ inline fn Machine.step(edit self) -> Pause {
   claim identical(@plain(), outcome.state)
   claim if succeeds { result.plain() == outcome.stop }
   claim if fails Trap(trap) { trap.plain() == outcome.stop }
-  claim if fails OutOfRange(excess) { outcome.stop == :out_of_range(excess.bound.value()) }
 
   proof unfold @plain().step()
   instruction = @program.instructions.get(@at) else return :halted
@@ -305,7 +254,6 @@ fn Machine.take_promise(edit self, op: Op, a: Register, b: Register, c: Register
   }
 
   claim if fails Trap(trap) { trap.plain() == outcome.stop }
-  claim if fails OutOfRange(excess) { outcome.stop == :out_of_range(excess.bound.value()) }
 
   if op is :exdiv { return @divide_exactly(a, b, c) }
   if not @bank.cap(a, b) { fail Trap.exceeds_cap }
@@ -322,7 +270,6 @@ fn Machine.divide_exactly(edit self, to: Register, a: Register, b: Register) {
   }
 
   claim if fails Trap(trap) { trap.plain() == outcome.stop }
-  claim if fails OutOfRange(excess) { outcome.stop == :out_of_range(excess.bound.value()) }
 
   divisor = @bank.whole_number(b)
   if divisor.is_zero() { fail Trap.division_by_zero }
@@ -367,10 +314,6 @@ inline fn Machine.store(edit self, address: i32, from: Register) {
 
   @bank.move(@cell_slots[address], from)
   @cells = proof_only(@cells.with_entry(address, @bank.numbers[from]))
-}
-
-fn Machine.range_trap(self, excess: OutOfRange) -> Trap {
-  :out_of_range(excess.bound, @bank.moduli.limit())
 }
 
 pub fn Machine.lane_count(self) -> Size { @bank.moduli.values.size }

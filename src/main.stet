@@ -11,12 +11,13 @@ import ./assembler
 import ./history { History }
 import ./input { Input }
 import ./lanes { max_modulus }
-import ./machine { Machine, Trap }
+import ./machine { Machine }
 import ./moduli { Moduli, Modulus }
 import ./primes
 import ./program { Program }
 import ./report
 import ./search
+import ./trap { Trap }
 
 const default_lanes = 8
 const max_lanes = 65_536

@@ -4,9 +4,10 @@ import random { Rng }
 import ./bound { Bound }
 import ./helpers { program_of }
 import ./lanes { max_modulus }
-import ./machine { Machine, Trap }
+import ./machine { Machine }
 import ./moduli { Moduli, Modulus }
 import ./program { Op, Register }
+import ./trap { Trap }
 
 // An instruction, which only uses the fields that its operands call for.
 data Line { op: Op, registers: [Register; 3], word: i32, constant: Integer, target: u8 }

@@ -14,6 +14,7 @@ import cursor { Cursor }
 
 pub const magic = "RAP1"
 pub const register_count = 16
+pub const cell_count = 1 << 20
 
 pub type Register = u8 where it < register_count
 
