@@ -5,7 +5,7 @@ import ./bound { Bound }
 import ./cycles { Cycles }
 import ./moduli { Moduli, product_of, shares_factor }
 import ./plain { Number, Processor, Setup, Stop, exactly }
-import ./program { Instruction, Op, Program, Register, cell_count, register_count }
+import ./program { Instruction, Program, Register, cell_count, register_count }
 import ./trap { Trap }
 
 const inversion_cycles = 32
@@ -129,7 +129,7 @@ pub fn Machine.cycles(self) -> Cycles {
 }
 
 // Runs until the program halts, prints or wants input, or for `max_steps` instructions.
-pub simd fn Machine.run(edit self, max_steps: Size) -> Pause fails Trap {
+pub fn Machine.run(edit self, max_steps: Size) -> Pause fails Trap {
   // The exceptions are where a count could overflow: of cycles, reconstructions, slots or a bound's
   // bits. The recursion is big's, in dividing.
   claim never panics except [
@@ -142,6 +142,20 @@ pub simd fn Machine.run(edit self, max_steps: Size) -> Pause fails Trap {
     "deep recursion",
   ]
 
+  spec outcome = (old self).plain().run(max_steps)
+  claim identical(@plain(), outcome.state)
+  claim if succeeds { result.plain() == outcome.stop }
+  claim if fails Trap(trap) { trap.plain() == outcome.stop }
+
+  // This is for speed. A function with only one call is inlined, and in the loop of `run_steps`,
+  // `Bank.cap` and `divide_exactly` would be so much code that the lanes' loops weren't unrolled.
+  // That slows Bird's determinant by up to a tenth. A second copy of `step` gives each two calls.
+  if max_steps == 1 { @run_one_step() } else { @run_steps(max_steps) }
+}
+
+simd fn Machine.run_one_step(edit self) -> Pause { @step() }
+
+simd fn Machine.run_steps(edit self, max_steps: Size) -> Pause {
   spec outcome = (old self).plain().run(max_steps)
   claim identical(@plain(), outcome.state)
   claim if succeeds { result.plain() == outcome.stop }
@@ -195,7 +209,7 @@ inline fn Machine.step(edit self) -> Pause {
     :load => @bank.move(a, @slot_to_load(@indexes[b]))
     :store => @store(@indexes[b], a)
     :input => return :wants_input
-    :cap => @take_promise(:cap, a, b, c)
+    :cap => if not @bank.cap(a, b) { fail Trap.exceeds_cap }
     :jmp => next = immediate
     :jeq => if @bank.is_equal(a, b) { next = immediate }
     :jne => if not @bank.is_equal(a, b) { next = immediate }
@@ -208,7 +222,7 @@ inline fn Machine.step(edit self) -> Pause {
     :jle => if @bank.compare(a, b) <= 0 { next = immediate }
     :div => @assign(a, @divide(b, c).quotient)
     :mod => @assign(a, @divide(b, c).remainder)
-    :exdiv => @take_promise(:exdiv, a, b, c)
+    :exdiv => @divide_exactly(a, b, c)
     :tighten => @bank.reconstruct(a)
     :xget => @indexes[a] = to_index(@bank.whole_number(b).to_int() else fail Trap.index_overflow)
     :xset => @indexes[a] = i32(immediate)
@@ -240,23 +254,6 @@ fn Machine.charge(edit self, cycles: Size) { @lane_cycles += cycles }
 
 fn Machine.divide(edit self, a: Register, b: Register) -> big.Division {
   @bank.divide(a, b) else fail Trap.division_by_zero
-}
-
-// `step` calls this from two arms, since a function with only one call is inlined. In the machine's
-// loop, this much code stops the lanes' loops from being unrolled, and slows every program.
-fn Machine.take_promise(edit self, op: Op, a: Register, b: Register, c: Register) {
-  proved require op is :cap | :exdiv
-  spec outcome = (old self).plain().execute(Instruction { op, registers: [a, b, c] })
-  claim if succeeds {
-    identical(@plain().go_on(), outcome)
-  } else {
-    identical(@plain(), outcome.state)
-  }
-
-  claim if fails Trap(trap) { trap.plain() == outcome.stop }
-
-  if op is :exdiv { return @divide_exactly(a, b, c) }
-  if not @bank.cap(a, b) { fail Trap.exceeds_cap }
 }
 
 // The hardware would multiply each lane by the divisor's inverse. The emulator has to divide the
