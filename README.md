@@ -122,7 +122,7 @@ In assembly, `name:` is a label, `name = r3` names a register, and `;` begins a 
 
 ## What's proved
 
-src/plain.stet describes the processor with whole numbers and no remainders. For every decoded program, every set of moduli and every input, the machine is proved to start as that processor does, and to keep in step with it. It has the same numbers, bounds, memory and jumps, the same count of each kind of cycle, and the same traps. That covers splitting a number, the lanes' arithmetic and reconstruction, including the shortcut that reads a small number from its first few lanes.
+src/ideal.stet describes an *ideal processor*, with whole numbers and no remainders. For every decoded program, every set of moduli and every input, the machine is proved to start as that processor does, and to keep in step with it. It has the same numbers, bounds, memory and jumps, the same count of each kind of cycle, and the same traps. That covers splitting a number, the lanes' arithmetic and reconstruction, including the shortcut that reads a small number from its first few lanes.
 
 The proofs cover a run on one set of moduli. `--lanes auto` also repeats the run on other lanes, and that repeating is [only tested](#whats-only-tested).
 
@@ -145,7 +145,7 @@ The proofs cover a run on one set of moduli. `--lanes auto` also repeats the run
 ## Where the proofs stop
 
 - They begin at a list of moduli, a decoded program and the integers that the machine is given. They take the claims of Stet's own libraries, such as `big`, as true.
-- They can't show that src/plain.stet is the processor that this page describes. src/rules.stet proves the rules on charges, promises and traps of it separately, and the tests compare the machine with a second plain one.
+- They can't show that src/ideal.stet is the processor that this page describes. src/rules.stet proves the rules on charges, promises and traps of it separately, and the tests compare the machine with a separate model.
 - They assume that the host has enough memory and stack.
 - Running instructions is proved not to panic, except in six functions that add to a count: of cycles, reconstructions, stored numbers or a bound's bits. `Machine.run` lists them. An overflow there would take centuries, or billions of constants. Their arithmetic and indexes are checked at run time, so an overflow would stop the emulator and not give a wrong answer. Loading constants, taking input and writing reports have only those checks too.
 
@@ -158,7 +158,7 @@ The proofs cover a run on one set of moduli. `--lanes auto` also repeats the run
 - The text of the summary, the trace and the traps, the largest bound that's reported, and the rest of what's said about exit codes.
 - That the examples give the right answers, and that hadamard.rasm keeps its promises.
 
-Random programs are compared after each instruction with the plain machine in src/model.tests, for what they print, their remainders, their bounds, both kinds of cycle and their traps. They draw on every instruction and register, jump both ways, and run under up to 26 moduli. The examples are compared with Python's integers.
+Random programs are compared after each instruction with the model in src/model.tests, for what they print, their remainders, their bounds, both kinds of cycle and their traps. They draw on every instruction and register, jump both ways, and run under up to 26 moduli. The examples are compared with Python's integers.
 
 ## Speed
 

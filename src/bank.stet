@@ -7,7 +7,7 @@ import big
 import ./bound { Bound, rounds_within }
 import ./lanes { Block, Group, group_size }
 import ./moduli { Moduli, shares_factor }
-import ./plain { Number, Registers, exactly, quotient, size_of }
+import ./ideal { Number, Registers, exactly, quotient, size_of }
 import ./program { Register, register_count }
 import ./residues { Whole, residue }
 import ./trap { Trap }

@@ -4,7 +4,7 @@ import ./bank { Bank, Slot, zero_slot }
 import ./bound { Bound }
 import ./cycles { Cycles }
 import ./moduli { Moduli, product_of, shares_factor }
-import ./plain { Number, Processor, Setup, Stop, exactly }
+import ./ideal { Number, Processor, Setup, Stop, exactly }
 import ./program { Instruction, Program, Register, cell_count, register_count }
 import ./trap { Trap }
 
@@ -71,8 +71,8 @@ spec fn holds_cells(
     }
 }
 
-// The plain processor that the machine stands for.
-pub spec fn Machine.plain(self) -> Processor {
+// The ideal processor that the machine stands for.
+pub spec fn Machine.ideal(self) -> Processor {
   Processor {
     setup: setup_of(@program, @bank.moduli),
     registers: @bank.registers(),
@@ -94,7 +94,7 @@ spec fn setup_of(program: Program, moduli: Moduli) -> Setup {
   }
 }
 
-spec fn Pause.plain(self) -> Stop {
+spec fn Pause.ideal(self) -> Stop {
   match self {
     :halted => :halted
     :printed(number) => :printed(number.value())
@@ -104,7 +104,7 @@ spec fn Pause.plain(self) -> Stop {
 }
 
 pub fn Machine.new(take program: Program, take moduli: Moduli) -> Machine {
-  claim result.plain().setup == setup_of(program, moduli) and result.plain().is_at_start()
+  claim result.ideal().setup == setup_of(program, moduli) and result.ideal().is_at_start()
 
   var bank = Bank(moduli), constant_slots = List<Slot>()
   for done, constant in program.constants {
@@ -117,9 +117,9 @@ pub fn Machine.new(take program: Program, take moduli: Moduli) -> Machine {
 }
 
 pub fn Machine.cycles(self) -> Cycles {
-  claim result.lane_work == @plain().lane_cycles
-  claim result.reconstructions == @plain().registers.reconstructions
-  claim result.lane_count == @plain().setup.lane_count
+  claim result.lane_work == @ideal().lane_cycles
+  claim result.reconstructions == @ideal().registers.reconstructions
+  claim result.lane_count == @ideal().setup.lane_count
 
   Cycles {
     lane_work: @lane_cycles,
@@ -142,10 +142,10 @@ pub fn Machine.run(edit self, max_steps: Size) -> Pause fails Trap {
     "deep recursion",
   ]
 
-  spec outcome = (old self).plain().run(max_steps)
-  claim identical(@plain(), outcome.state)
-  claim if succeeds { result.plain() == outcome.stop }
-  claim if fails Trap(trap) { trap.plain() == outcome.stop }
+  spec outcome = (old self).ideal().run(max_steps)
+  claim identical(@ideal(), outcome.state)
+  claim if succeeds { result.ideal() == outcome.stop }
+  claim if fails Trap(trap) { trap.ideal() == outcome.stop }
 
   // This is for speed. A function with only one call is inlined, and in the loop of `run_steps`,
   // `Bank.cap` and `divide_exactly` would be so much code that the lanes' loops weren't unrolled.
@@ -156,13 +156,13 @@ pub fn Machine.run(edit self, max_steps: Size) -> Pause fails Trap {
 simd fn Machine.run_one_step(edit self) -> Pause { @step() }
 
 simd fn Machine.run_steps(edit self, max_steps: Size) -> Pause {
-  spec outcome = (old self).plain().run(max_steps)
-  claim identical(@plain(), outcome.state)
-  claim if succeeds { result.plain() == outcome.stop }
-  claim if fails Trap(trap) { trap.plain() == outcome.stop }
+  spec outcome = (old self).ideal().run(max_steps)
+  claim identical(@ideal(), outcome.state)
+  claim if succeeds { result.ideal() == outcome.stop }
+  claim if fails Trap(trap) { trap.ideal() == outcome.stop }
 
   for done in 0..max_steps {
-    invariant identical(@plain().run(max_steps - done), outcome)
+    invariant identical(@ideal().run(max_steps - done), outcome)
 
     pause = @step()
     if pause is not :out_of_steps { return pause }
@@ -175,10 +175,10 @@ simd fn Machine.run_steps(edit self, max_steps: Size) -> Pause {
 pub fn Machine.give_input(edit self, number: big.Integer?) fails Trap {
   spec register = old @program.instructions[@at].registers[0]
   spec outcome =
-    (old self).plain().receive(register, if number is some(n) { some(n.value()) } else { none })
-  claim identical(@plain(), outcome.state)
+    (old self).ideal().receive(register, if number is some(n) { some(n.value()) } else { none })
+  claim identical(@ideal(), outcome.state)
   claim if succeeds { outcome.stop is :out_of_steps }
-  claim if fails Trap(trap) { trap.plain() == outcome.stop }
+  claim if fails Trap(trap) { trap.ideal() == outcome.stop }
 
   instruction = @program.instructions[@at]
   if instruction.op is not :input { panic("the machine isn't waiting for input") }
@@ -188,12 +188,12 @@ pub fn Machine.give_input(edit self, number: big.Integer?) fails Trap {
 
 // Runs one instruction. The run can go on if this returns `out_of_steps`.
 inline fn Machine.step(edit self) -> Pause {
-  spec outcome = (old self).plain().step()
-  claim identical(@plain(), outcome.state)
-  claim if succeeds { result.plain() == outcome.stop }
-  claim if fails Trap(trap) { trap.plain() == outcome.stop }
+  spec outcome = (old self).ideal().step()
+  claim identical(@ideal(), outcome.state)
+  claim if succeeds { result.ideal() == outcome.stop }
+  claim if fails Trap(trap) { trap.ideal() == outcome.stop }
 
-  proof unfold @plain().step()
+  proof unfold @ideal().step()
   instruction = @program.instructions.get(@at) else return :halted
   [a, b, c] = instruction.registers
   immediate = instruction.immediate
@@ -259,14 +259,14 @@ fn Machine.divide(edit self, a: Register, b: Register) -> big.Division {
 // The hardware would multiply each lane by the divisor's inverse. The emulator has to divide the
 // whole numbers anyway, to check the promise, and their quotient has the same remainders.
 fn Machine.divide_exactly(edit self, to: Register, a: Register, b: Register) {
-  spec outcome = (old self).plain().execute(Instruction { op: :exdiv, registers: [to, a, b] })
+  spec outcome = (old self).ideal().execute(Instruction { op: :exdiv, registers: [to, a, b] })
   claim if succeeds {
-    identical(@plain().go_on(), outcome)
+    identical(@ideal().go_on(), outcome)
   } else {
-    identical(@plain(), outcome.state)
+    identical(@ideal(), outcome.state)
   }
 
-  claim if fails Trap(trap) { trap.plain() == outcome.stop }
+  claim if fails Trap(trap) { trap.ideal() == outcome.stop }
 
   divisor = @bank.whole_number(b)
   if divisor.is_zero() { fail Trap.division_by_zero }
@@ -291,17 +291,17 @@ inline fn Machine.slot_to_load(self, address: i32) -> Slot {
 }
 
 inline fn Machine.store(edit self, address: i32, from: Register) {
-  spec before = (old self).plain()
+  spec before = (old self).ideal()
   claim succeeds == (0 <= address < cell_count)
   claim if succeeds {
-    identical(@plain(), Processor {
+    identical(@ideal(), Processor {
       ..before,
       cells: before.cells.with_entry(address, before.registers.numbers[from]),
     })
   }
 
   claim if fails {
-    fails Trap.bad_address(address) and identical(@plain(), before)
+    fails Trap.bad_address(address) and identical(@ideal(), before)
   }
 
   if @slot_to_load(address) == zero_slot {

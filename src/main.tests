@@ -222,9 +222,9 @@ test "a trace shows each instruction's remainders, bound and charge" with scenar
       "   5  halt",
     ]
 
-    plain = run_command("run p -m 3,5,7", input: "-7")
+    untraced = run_command("run p -m 3,5,7", input: "-7")
     expect run_command("run p -m 3,5,7 --trace", input: "-7")
-      == CommandResult { stdout: "49\n49\n", stderr: "{trace.join("\n")}\n{plain.stderr}" }
+      == CommandResult { stdout: "49\n49\n", stderr: "{trace.join("\n")}\n{untraced.stderr}" }
   })
 }
 

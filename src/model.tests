@@ -1,4 +1,5 @@
-// Compares the machine, after each instruction, with a plain one that keeps whole numbers.
+// Compares the machine, after each instruction, with a slow model that keeps whole numbers. The
+// model has its own code for every rule, apart from the machine's and from that in ideal.stet.
 import big { Integer }
 import random { Rng }
 import ./bound { Bound }
@@ -265,8 +266,8 @@ fn kind_of_promise(line: Line, before: Model, after: Model) -> Str? {
   if before.inverted[c] == divisor { "old inverse" } else { "new inverse" }
 }
 
-// Runs both machines until they stop, or for 400 steps. Returns a word for each thing that
-// happened.
+// Runs the machine and the model until they stop, or for 400 steps. Returns a word for each thing
+// that happened.
 fn check(trial: Trial) -> Set<Text> {
   var session = Session(trial), model = Model(trial.moduli, trial.input)
   var trap: Trap? = none, seen = Set<Text>()
@@ -353,7 +354,7 @@ fn draw_line(edit rng: Rng, ops: [Op], moduli: [Modulus], pool: [Register]) -> L
 }
 
 // Programs that are drawn blindly mostly work on zeros, trap early or never stop. So this draws
-// each line when the plain machine first gets there, and draws again if the run would stop too
+// each line when the model first gets there, and draws again if the run would stop too
 // soon.
 fn draw_trial(seed: u64, ops: [Op] = Op.all) -> Trial {
   var rng = random.new(seed), lines: List<Line?> = List.filled(100, none)
@@ -395,7 +396,7 @@ fn reaches_a_new_line(edit model: Model, lines: [Line?]) -> Bool {
   false
 }
 
-test "any program prints, costs and traps as the plain machine says" (
+test "any program prints, costs and traps as the model says" (
   lines: List<Line>,
   input: List<Integer>,
   seed: u64,
@@ -429,7 +430,7 @@ test "the long runs reach every instruction and every trap, and jump both ways" 
 // Among all the instructions, promises are too far apart to affect each other much.
 const promising_ops: [Op] = [:set, :set, :set, :sub, :mul, :mul, :tighten, :cap, :exdiv, :exdiv]
 
-test "runs that are full of promises agree with the plain machine too" (seed: u64) {
+test "runs that are full of promises agree with the model too" (seed: u64) {
   set_time_limit(120s)
   _ = check(draw_trial(seed, promising_ops))
 }

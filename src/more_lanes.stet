@@ -1,5 +1,5 @@
 // Adding lanes changes no number and brings no trap, which `--lanes auto` relies on.
-part of plain
+part of ideal
 
 // Whether this runs the same program as `narrow`, on the same moduli and perhaps some more.
 spec fn Setup.extends(self, narrow: Setup) -> Bool {

@@ -1,6 +1,6 @@
-// What a user relies on, proved of the plain processor and so of the machine. A slip that was made
-// in both plain.stet and machine.stet would still have to get past these.
-part of plain
+// What a user relies on, proved of the ideal processor and so of the machine. A slip that was made
+// in both ideal.stet and machine.stet would still have to get past these.
+part of ideal
 
 // Adding, subtracting and multiplying reconstruct nothing, and take one lane cycle.
 pub proof fn arithmetic_is_cheap(before: Processor) {

@@ -1,6 +1,6 @@
 // Why the machine stopped at an instruction that it couldn't carry out.
 import ./bound { Bound }
-import ./plain { Stop }
+import ./ideal { Stop }
 import ./program { cell_count }
 
 pub type Trap =
@@ -27,7 +27,7 @@ pub Trap is Shown {
   }
 }
 
-pub spec fn Trap.plain(self) -> Stop {
+pub spec fn Trap.ideal(self) -> Stop {
   match self {
     :out_of_range(bound, _) => :out_of_range(bound.value())
     :division_by_zero => :division_by_zero

@@ -1,5 +1,6 @@
-// What the processor does, said with whole numbers and no remainders. Only proofs use this, and
-// machine.stet is proved to do just what it says.
+// The ideal processor, which says what each instruction does with whole numbers and no remainders.
+// Only proofs use it, and machine.stet is proved to do just what it says. Keep it apart from the
+// machine, and from the tests' model in model.tests, so that one slip can't get into two of them.
 part rules, more_lanes
 
 import ./bound { rounded_up, rounding_keeps_order }
