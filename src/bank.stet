@@ -9,7 +9,7 @@ import ./lanes { Block, Group, group_size }
 import ./moduli { Moduli, shares_factor }
 import ./ideal { Number, Registers, exactly, quotient, size_of }
 import ./program { Register, register_count }
-import ./residues { Whole, residue }
+import ./residues { Unbounded, residue }
 import ./trap { Trap }
 
 pub type Slot = u32
@@ -340,7 +340,10 @@ pub fn Bank.reconstruct(edit self, register: Register) {
   proof rounds_within(max(true_value, -true_value), @bounds[register])
   if not @is_latched(register) {
     value = @moduli.reconstruct(@blocks_of(register), @bounds[register])
-    prove value.value() == Whole { value: true_value }.value
+
+    // This applies the claim of `Moduli.reconstruct`, which is about every number, to the true one.
+    spec held = Unbounded { value: true_value }
+    prove value.value() == held.value
     bound = Bound.at_least(value.magnitude)
     @latches[register] = Latch { remainders: copy @blocks_of(register), value, bound }
     @reconstructions += 1
@@ -354,7 +357,7 @@ pub fn Bank.can_invert(self, register: Register) -> Bool {
   spec value = @numbers[register].value
   claim result == not shares_factor(value, @moduli.values)
 
-  @moduli.can_invert(@remainders(register), proof_only(Whole { value }))
+  @moduli.can_invert(@remainders(register), proof_only(Unbounded { value }))
 }
 
 // Returns one remainder for each modulus.

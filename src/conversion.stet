@@ -19,13 +19,14 @@ pub simd fn Moduli.split(self, number: big.Integer, edit blocks: [Block]) {
         each.holds(blocks[at], if at < index { total } else { above })
       }
 
+      // Each step applies the claim of `append_word`, which is about every number, to the one that
+      // the block held.
+      spec before_upper = Unbounded { value: above }
       upper = group.append_word(blocks[index], u32(limb >> 32))
-      prove group.holds(upper, Whole { value: above }.value * (1 << 32) + (limb >> 32))
+      prove group.holds(upper, before_upper.value * (1 << 32) + (limb >> 32))
+      spec before_lower = Unbounded { value: above * (1 << 32) + (limb >> 32) }
       blocks[index] = group.append_word(upper, u32.wrap(limb))
-      prove group.holds(
-        blocks[index],
-        Whole { value: above * (1 << 32) + (limb >> 32) }.value * (1 << 32) + u32.wrap(limb),
-      )
+      prove group.holds(blocks[index], before_lower.value * (1 << 32) + u32.wrap(limb))
     }
   }
 
@@ -45,9 +46,9 @@ pub simd fn Moduli.split(self, number: big.Integer, edit blocks: [Block]) {
 // Returns the one number within the bound that has these remainders.
 pub fn Moduli.reconstruct(self, blocks: [Block], bound: Bound) -> big.Integer {
   require blocks.size == @groups.size, not bound.exceeds(@limit())
-  proved require bound.value() <= @limit().value(), any n: Whole { @holds(blocks, n.value) }
+  proved require bound.value() <= @limit().value(), any n: Unbounded { @holds(blocks, n.value) }
   claim never panics
-  claim every n: Whole {
+  claim every n: Unbounded {
     if @holds(blocks, n.value) and bound.covers(n.value) { result.value() == n.value }
   }
 
@@ -59,7 +60,7 @@ pub fn Moduli.reconstruct(self, blocks: [Block], bound: Bound) -> big.Integer {
 
   // The lanes can't tell a negative number from that number plus their product, but the bound can.
   spec natural = value_of(digits, radixes)
-  prove every n: Whole {
+  prove every n: Unbounded {
     if @holds(blocks, n.value) and bound.covers(n.value) {
       n.value == if 2 * natural < product { natural } else { natural - product }
     }
@@ -102,7 +103,7 @@ simd fn Moduli.mixed_radix_digits(self, blocks: [Block], count: Size) -> List<u3
   proved require count <= @values.size, blocks.size == @groups.size
   spec radixes = @values[..count]
   claim result.size == count
-  claim every n: Whole {
+  claim every n: Unbounded {
     if @holds(blocks, n.value) {
       are_digits(result, radixes)
         and value_of(result, radixes) == residue(n.value, product_of(radixes))
@@ -122,7 +123,7 @@ simd fn Moduli.mixed_radix_digits(self, blocks: [Block], count: Size) -> List<u3
     }
 
     // The digits so far give the number's residue under that product.
-    invariant every n: Whole {
+    invariant every n: Unbounded {
       if @holds(blocks, n.value) {
         (every at in 0..lane { digits[at] < radixes[at] })
           and value_below(digits, radixes, lane) == residue(n.value, product_of(radixes[..lane]))
@@ -138,7 +139,7 @@ simd fn Moduli.mixed_radix_digits(self, blocks: [Block], count: Size) -> List<u3
     digits[lane] = digit
     modulus = @groups[home].moduli[place]
     prove modulus == radixes[lane] and product_of(radixes[..lane + 1]) == modulus * unit
-    prove every n: Whole {
+    prove every n: Unbounded {
       if @holds(blocks, n.value) {
         digit < modulus and so_far + digit * unit == residue(n.value, modulus * unit)
       }
@@ -152,7 +153,7 @@ simd fn Moduli.mixed_radix_digits(self, blocks: [Block], count: Size) -> List<u3
         @groups[at].holds(weights[at], if at < index { modulus * unit } else { unit })
       }
 
-      invariant every n: Whole {
+      invariant every n: Unbounded {
         if @holds(blocks, n.value) {
           every at in (lane + 1) / group_size..group_count {
             @groups[at].holds(
@@ -166,7 +167,7 @@ simd fn Moduli.mixed_radix_digits(self, blocks: [Block], count: Size) -> List<u3
       group = @groups[index]
       weight = weights[index]
       proof group.multiplies([modulus; group_size], weight, modulus, unit)
-      prove every n: Whole {
+      prove every n: Unbounded {
         if @holds(blocks, n.value) {
           group.holds(
             group.subtract(left_over[index], group.multiply([digit; group_size], weight)),

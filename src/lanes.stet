@@ -5,7 +5,7 @@
 // answers are exact.
 part proofs/lanes
 
-import ./residues { Whole, residue }
+import ./residues { Unbounded, residue }
 
 pub const group_size = 8
 const word_radix = 1 << 32
@@ -93,7 +93,7 @@ pub inline fn Group.multiply(self, a: Block, b: Block) -> Block {
 
 // Returns the remainders of a * 2^32 + word.
 pub inline fn Group.append_word(self, a: Block, word: u32) -> Block {
-  claim every n: Whole {
+  claim every n: Unbounded {
     if @holds(a, n.value) { @holds(result, n.value * word_radix + word) }
   }
 
@@ -105,7 +105,7 @@ pub inline fn Group.append_word(self, a: Block, word: u32) -> Block {
     reduced[lane] = word_mod(word, @moduli[lane], @reciprocals_high[lane])
   }
 
-  prove every n: Whole {
+  prove every n: Unbounded {
     if @holds(a, n.value) {
       @holds(@add(@multiply(a, @word_base), reduced), n.value * word_radix + word)
     }

@@ -4,7 +4,7 @@ part conversion, proofs/digits, proofs/factors
 import big
 import ./bound { Bound }
 import ./lanes { Block, Group, group_size, max_modulus }
-import ./residues { Whole, residue }
+import ./residues { Unbounded, residue }
 
 pub type Modulus = Int where 2 <= it <= max_modulus
 
@@ -130,7 +130,7 @@ pub fn Moduli.lanes_for(self, bound: Bound) -> Size {
 }
 
 // Whether the number that has these remainders has an inverse in every lane.
-pub fn Moduli.can_invert(self, remainders: [u32], number: ProofOnly<Whole>) -> Bool {
+pub fn Moduli.can_invert(self, remainders: [u32], number: ProofOnly<Unbounded>) -> Bool {
   proved require remainders.size == @values.size
   proved require every lane, modulus in @values {
     remainders[lane] == residue(number.value, modulus)

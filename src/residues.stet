@@ -1,7 +1,11 @@
 // The arithmetic of remainders, for proofs about numbers of any size and either sign.
 
-// An integer with no limit on its size.
-pub spec data Whole { value: Int }
+// Lets a claim speak of integers of any size. `every n: Int` and `ProofOnly<Int>` only cover 64
+// bits, but the Int in a spec type has no limit.
+//
+// The prover only tries an `every n: Unbounded` on values of this type that the proof mentions. So
+// to apply such a claim to x, a step names `Unbounded { value: x }`, and says what follows for it.
+pub spec data Unbounded { value: Int }
 
 // The remainder that a lane keeps, which isn't negative even if the number is.
 pub spec fn residue(n: Int, modulus: Int) -> Int {
