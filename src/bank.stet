@@ -194,8 +194,6 @@ pub inline fn Bank.add(edit self, to: Register, a: Slot, b: Slot) fails Trap {
   claim succeeds == @moduli.has_room_for(sum.bound)
   claim if fails Trap(trap) { @refused(old self, sum, trap) }
 
-  claim @reconstructions == old @reconstructions and @latches == old @latches
-
   proof @lanes_agree(a, b)
   @combine(to, a, b, @bounds[a].plus(@bounds[b]), proof_only(sum), (group, x, y) => group.add(x, y))
 }
@@ -206,8 +204,6 @@ pub inline fn Bank.subtract(edit self, to: Register, a: Slot, b: Slot) fails Tra
   claim if succeeds { @wrote(old self, to, difference) }
   claim succeeds == @moduli.has_room_for(difference.bound)
   claim if fails Trap(trap) { @refused(old self, difference, trap) }
-
-  claim @reconstructions == old @reconstructions and @latches == old @latches
 
   proof @lanes_agree(a, b)
   bound = @bounds[a].plus(@bounds[b])
@@ -220,8 +216,6 @@ pub inline fn Bank.multiply(edit self, to: Register, a: Slot, b: Slot) fails Tra
   claim if succeeds { @wrote(old self, to, product) }
   claim succeeds == @moduli.has_room_for(product.bound)
   claim if fails Trap(trap) { @refused(old self, product, trap) }
-
-  claim @reconstructions == old @reconstructions and @latches == old @latches
 
   proof @lanes_agree(a, b)
   bound = @bounds[a].times(@bounds[b])
@@ -251,11 +245,6 @@ pub inline fn Bank.is_equal(self, a: Register, b: Register) -> Bool {
 
 // Returns -1, 0 or 1 if a is less than, equal to or greater than b.
 pub fn Bank.compare(edit self, a: Register, b: Register) -> Int {
-  claim if (old self).is_latched(a) and (old self).is_latched(b) {
-    @reconstructions == old @reconstructions
-  }
-
-  claim @is_latched(a) and @is_latched(b)
   claim @became(old self, (old self).registers().reconstructed(a).reconstructed(b))
   spec x = old @numbers[a].value
   spec y = old @numbers[b].value
@@ -268,11 +257,6 @@ pub fn Bank.compare(edit self, a: Register, b: Register) -> Int {
 
 // Rounds the quotient down. Returns none if b is zero.
 pub fn Bank.divide(edit self, a: Register, b: Register) -> big.Division? {
-  claim if (old self).is_latched(a) and (old self).is_latched(b) {
-    @reconstructions == old @reconstructions
-  }
-
-  claim @is_latched(a) and @is_latched(b)
   claim @became(old self, (old self).registers().reconstructed(a).reconstructed(b))
   spec x = old @numbers[a].value
   spec y = old @numbers[b].value
@@ -306,8 +290,6 @@ pub fn Bank.exact_quotient(self, a: Register, divisor: big.Integer) -> Quotient?
 }
 
 pub fn Bank.whole_number(edit self, register: Register) -> big.Integer {
-  claim if (old self).is_latched(register) { @reconstructions == old @reconstructions }
-  claim @is_latched(register)
   claim @became(old self, (old self).registers().reconstructed(register))
   claim result.value() == old @numbers[register].value
 

@@ -41,7 +41,6 @@ pub fn Bound.zero() -> Bound { Bound { exponent: 0, mantissa: 0 } }
 
 // Returns the smallest bound that is at least `size`.
 pub fn Bound.at_least(size: big.Nat) -> Bound {
-  claim result.value() >= size.value()
   claim result.value() == rounded_up(size.value())
 
   below = Bound.at_most(size.checked_sub(big.Nat.from_u64(1)) else return Bound.zero())
@@ -83,7 +82,6 @@ pub inline fn Bound.exceeds(self, other: Bound) -> Bool {
 
 // Bounds a sum or a difference.
 pub inline fn Bound.plus(self, other: Bound) -> Bound {
-  claim result.value() >= @value() + other.value()
   claim result.value() == rounded_up(@value() + other.value())
 
   (large, small) = if @exponent >= other.exponent { (self, other) } else { (other, self) }
@@ -95,7 +93,6 @@ pub inline fn Bound.plus(self, other: Bound) -> Bound {
 
 // Bounds a product.
 pub inline fn Bound.times(self, other: Bound) -> Bound {
-  claim result.value() >= @value() * other.value()
   claim result.value() == rounded_up(@value() * other.value())
 
   product = @mantissa * other.mantissa

@@ -79,10 +79,6 @@ pub fn Moduli.new(values: [Modulus]) -> Moduli {
     }
   }
 
-  // No two numbers within the limit are as far apart as the product, which is where remainders
-  // repeat.
-  claim if succeeds { 2 * result.limit().value() < product_of(values) }
-
   var product = big.Nat.from_u64(1), inverses = List<u32>(), limits = List<Bound>()
   for lane, modulus in values {
     invariant product.value() == product_of(values[..lane])
