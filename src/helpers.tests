@@ -1,6 +1,8 @@
 // What several files of tests share.
+import server/scenarios { CommandResult, run_command }
 import ./assembler
 import ./machine { Machine }
+import ./main
 import ./moduli { Moduli }
 import ./program { Program }
 
@@ -16,4 +18,17 @@ pub fn small_machine(source: Str) -> Machine { Machine(program_of(source), Modul
 pub fn listing(bytes: [u8]) -> List<Text> {
   decoded = Program.decode(bytes)
   List.filled_by(decoded.instructions.size, at => decoded.describe(at))
+}
+
+// Assembles the source into the file p, on a simulated machine that has the real main, and then
+// runs the scene.
+pub fn with_program(source: Str, scene: fn()) {
+  scenarios.run(main.main, autostart: false, files: [("source", source)], () => {
+    expect run_command("asm source -o p") == CommandResult {}
+    scene()
+  })
+}
+
+pub fn refusal(message: Str) -> CommandResult {
+  CommandResult { exit_code: 2, stderr: "rap: {message}\n" }
 }

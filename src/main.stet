@@ -1,7 +1,3 @@
-// rap asm SOURCE -o PROGRAM
-// rap run PROGRAM [--moduli 3,5,7 | --lanes N] [--trace]
-// rap run PROGRAM --lanes auto
-//
 // The numbers that a program prints go to standard output, and all else to standard error.
 import cli
 import io
@@ -10,81 +6,28 @@ import unix
 import ./assembler
 import ./history { History }
 import ./input { Input }
-import ./lanes { max_modulus }
 import ./machine { Machine }
-import ./moduli { Moduli, Modulus }
-import ./primes
+import ./options { Command, RunOptions, max_lanes, report_usage }
 import ./program { Program }
 import ./report
 import ./search
 import ./trap { Trap }
 
-const default_lanes = 8
-const max_lanes = 65_536
 const exit_trapped: u8 = 1
 const exit_refused: u8 = 2
 const exit_pipe_closed: u8 = 141  // This is what a shell reports for SIGPIPE.
 
-// Emulates a processor that holds each number as its remainders under several moduli.
-type Command =
-  | run(program: cli.File, RunOptions)  // run program bytes, which read standard input
-  | asm(source: cli.File, AsmOptions)   // turn assembly text into program bytes
+type OutputIsSource {}
 
-data RunOptions {
-  moduli: Text?,  // coprime moduli, such as 7,8,9
-  // use the N largest primes below 2^31 as the moduli (1 to 65536, 8 by default),
-  // or with auto, the fewest on which the run doesn't trap for range
-  lanes: Lanes?,
-  trace: Bool,  // show the remainders and the bound after each instruction
-}
-  where moduli is none or lanes is none, "give --moduli or --lanes, but not both",
-    not trace or lanes != :auto, "give --lanes auto or --trace, but not both"
-
-type Lanes = auto | count(LaneCount)
-type LaneCount = Int where 1 <= it <= max_lanes
-
-Lanes is Shown {
-  fn text(self) -> Text {
-    if self is :count(count) { "{count}" } else { "auto" }
-  }
-}
-
-Lanes is FromText {
-  misfit = "must be auto or a number from 1 to 65536"
-
-  fn read(text: Str) -> Lanes? {
-    if text == "auto" { :auto } else { :count(try LaneCount.of(try text.to_int())) }
-  }
-}
-
-data AsmOptions {
-  out: cli.File,  // where to write the program
-}
-
-Command is cli.Cli
-
-RunOptions is cli.Cli {
-  moduli as "-m --moduli LIST", lanes as "-n --lanes N|auto", trace as "-t --trace"
-}
-
-AsmOptions is cli.Cli { out as "-o --out PROGRAM" }
-
-type Refusal = bad_modulus(Text) | output_is_source
-
-Refusal is Shown {
-  fn text(self) -> Text {
-    match self {
-      :bad_modulus(word) => "a modulus is an integer from 2 to {max_modulus}, and '{word}' isn't"
-      :output_is_source => "the program would overwrite its source"
-    }
-  }
+OutputIsSource is Shown {
+  fn text(self) -> Text { "the program would overwrite its source" }
 }
 
 fn main() -> u8 {
   // Apart from a program's numbers, standard output only gets the help, or the bytes from `asm`.
-  claim never uses Stdout except [run_to_end, cli.read, cli.report, assemble_file]
+  claim never uses Stdout except [run_to_end, cli.read, report_usage, assemble_file]
 
-  command = read_command() catch e { return cli.report(e) }
+  command = Command.read() catch e { return report_usage(e) }
   match command {
     :run(file, options) => {
       machine = load(file, options) catch e { return complain(exit_refused, "{e}") }
@@ -97,46 +40,16 @@ fn main() -> u8 {
   }
 }
 
-fn read_command() -> Command {
-  command = cli.read<Command>("rap", reject_repeats: true)
-  if count_trace_flags() > 1 { fail cli.invalid("rap", "--trace was given twice") }
-  command
-}
-
-// `reject_repeats` lets a flag through, and for a List<Bool> the help would say "can be repeated".
-// The command line has been accepted, so no value or operand before `--` can look like this flag.
-fn count_trace_flags() -> Int {
-  var count = 0
-  for word in Env.args() {
-    if word == "--" { break }
-    if word == "--trace" { count += 1 }
-    if word.starts_with("-t") { count += word.skip(1, "t") - 1 }  // -ttn3 has two.
-  }
-
-  count
-}
-
 fn assemble_file(source: cli.File, out: cli.File) {
   bytes = assembler.assemble(io.read_text(source.path()))
-  if io.is_same_file(source.path(), out.path()) { fail Refusal.output_is_source }
+  if io.is_same_file(source.path(), out.path()) { fail OutputIsSource {} }
   io.save_or_print(out.path(), add => add(bytes))
 }
 
-// A run with `--lanes auto` starts on the default lanes too, since fewer would be no quicker.
 fn load(file: cli.File, options: RunOptions) -> Machine {
-  moduli = Moduli(match options.moduli {
-    some(list) => parse_moduli(list)
-    none => primes.largest(if options.lanes is some(:count(count)) { count } else { default_lanes })
-  })
-
+  moduli = options.starting_moduli()
   Machine(Program.decode(io.reader(file.path()).read_all()), moduli)
 }
-
-fn parse_moduli(list: Str) -> List<Modulus> {
-  list.split(',').map(word => parse_modulus(word.trim()) else fail Refusal.bad_modulus(word))
-}
-
-fn parse_modulus(word: Str) -> Modulus? { Modulus.of(try word.to_int()) }
 
 // Returns the exit code. Only a closed pipe, as after `| head`, makes it skip the summary.
 fn run(take loaded: Machine, options: RunOptions) -> u8 {
@@ -156,7 +69,7 @@ fn run(take loaded: Machine, options: RunOptions) -> u8 {
   var machine = loaded, numbers = Input(), exit_code: u8 = 0, is_in_range = true, warning = ""
   var history = if options.lanes == :auto { some(History()) } else { none }
   {
-    run_and_widen(edit machine, edit numbers, edit history, options.trace)
+    run_and_widen(edit machine, edit numbers, edit history, options.is_traced())
     if numbers.has_leftovers() {
       warning = "rap: warning: the program halted and left unread input\n"
     }
