@@ -3,12 +3,11 @@ import cli
 import io
 import system
 import unix
-import ./assembler
 import ./history { History }
 import ./input { Input }
 import ./machine { Machine }
 import ./options { Command, RunOptions, max_lanes, report_usage }
-import ./program { Program }
+import ./program_files
 import ./report
 import ./search
 import ./trap { Trap }
@@ -17,15 +16,9 @@ const exit_trapped: u8 = 1
 const exit_refused: u8 = 2
 const exit_pipe_closed: u8 = 141  // This is what a shell reports for SIGPIPE.
 
-type OutputIsSource {}
-
-OutputIsSource is Shown {
-  fn text(self) -> Text { "the program would overwrite its source" }
-}
-
 fn main() -> u8 {
   // Apart from a program's numbers, standard output only gets the help, or the bytes from `asm`.
-  claim never uses Stdout except [run_to_end, cli.read, report_usage, assemble_file]
+  claim never uses Stdout except [run_to_end, cli.read, report_usage, program_files.assemble]
 
   command = Command.read() catch e { return report_usage(e) }
   match command {
@@ -34,21 +27,16 @@ fn main() -> u8 {
       run(machine, options)
     }
     :asm(source, options) => {
-      assemble_file(source, options.out) catch e { return complain(exit_refused, "{e}") }
+      program_files.assemble(source, options.out) catch e { return complain(exit_refused, "{e}") }
       0
     }
   }
 }
 
-fn assemble_file(source: cli.File, out: cli.File) {
-  bytes = assembler.assemble(io.read_text(source.path()))
-  if io.is_same_file(source.path(), out.path()) { fail OutputIsSource {} }
-  io.save_or_print(out.path(), add => add(bytes))
-}
-
+// Bad moduli are refused before the file is read.
 fn load(file: cli.File, options: RunOptions) -> Machine {
   moduli = options.starting_moduli()
-  Machine(Program.decode(io.reader(file.path()).read_all()), moduli)
+  Machine(program_files.load(file), moduli)
 }
 
 // Returns the exit code. Only a closed pipe, as after `| head`, makes it skip the summary.

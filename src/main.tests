@@ -1,7 +1,7 @@
 // These tests run the real main on a simulated machine.
 import big
 import random { Rng }
-import server/scenarios { CommandResult, read_file, run_command, write_file }
+import server/scenarios { CommandResult, run_command, write_file }
 import ./helpers { refusal, with_program }
 import ./options { LaneCount }
 import ./primes
@@ -89,18 +89,6 @@ test "a trap prints no wrapped number, and exits with 1" with scenarios {
 
       """
     expect run_command("run p -m 3,5,7", input: "8") == CommandResult { exit_code: 1, stderr }
-  })
-}
-
-test "a bad file is refused" with scenarios {
-  with_program("print r0", () => {
-    expect run_command("run gone -m 7") == refusal("\"gone\": no such file or folder")
-    expect run_command("run source -m 7")
-      == refusal("byte 0: it doesn't begin with RAP1, so it may need to be assembled")
-    expect run_command("asm source -o source") == refusal("the program would overwrite its source")
-    write_file("source", "\nprint")
-    expect run_command("asm source -o q") == refusal("line 2: print takes 1 operand")
-    expect read_file("q") is none
   })
 }
 
