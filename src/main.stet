@@ -1,8 +1,7 @@
 // The numbers that a program prints go to standard output, and all else to standard error.
 import cli
 import io
-import system
-import unix
+import ./ending { Ending, exit_refused }
 import ./history { History }
 import ./input { Input }
 import ./machine { Machine }
@@ -12,10 +11,6 @@ import ./report
 import ./search
 import ./trap { Trap }
 
-const exit_trapped: u8 = 1
-const exit_refused: u8 = 2
-const exit_pipe_closed: u8 = 141  // This is what a shell reports for SIGPIPE.
-
 fn main() -> u8 {
   // Apart from a program's numbers, standard output only gets the help, or the bytes from `asm`.
   claim never uses Stdout except [run_to_end, cli.read, report_usage, program_files.assemble]
@@ -23,11 +18,11 @@ fn main() -> u8 {
   command = Command.read() catch e { return report_usage(e) }
   match command {
     :run(file, options) => {
-      machine = load(file, options) catch e { return complain(exit_refused, "{e}") }
+      machine = load(file, options) catch e { return refuse("{e}") }
       run(machine, options)
     }
     :asm(source, options) => {
-      program_files.assemble(source, options.out) catch e { return complain(exit_refused, "{e}") }
+      program_files.assemble(source, options.out) catch e { return refuse("{e}") }
       0
     }
   }
@@ -39,7 +34,7 @@ fn load(file: cli.File, options: RunOptions) -> Machine {
   Machine(program_files.load(file), moduli)
 }
 
-// Returns the exit code. Only a closed pipe, as after `| head`, makes it skip the summary.
+// Returns the exit code.
 fn run(take loaded: Machine, options: RunOptions) -> u8 {
   // Exit code 0 means that the program halted, and that its numbers, trace and summary were all
   // written, unless the summary's reader had gone.
@@ -52,33 +47,24 @@ fn run(take loaded: Machine, options: RunOptions) -> u8 {
   }
 
   // A trap is never mistaken for anything else, whatever happens to its report.
-  claim if run_and_widen failed Trap(_) { result == exit_trapped }
+  claim if run_and_widen failed Trap(_) { result == 1 }
 
-  var machine = loaded, numbers = Input(), exit_code: u8 = 0, is_in_range = true, warning = ""
+  var machine = loaded
   var history = if options.lanes == :auto { some(History()) } else { none }
-  {
-    run_and_widen(edit machine, edit numbers, edit history, options.is_traced())
-    if numbers.has_leftovers() {
-      warning = "rap: warning: the program halted and left unread input\n"
-    }
-  } catch e {
-    exit_code = match e {
-      Trap(trap) => {
-        is_in_range = trap is not :out_of_range(..)
-        instruction = machine.program.describe(machine.at)
-        complain(exit_trapped, "trap at instruction {machine.at} ({instruction}): {trap}")
-      }
-      io.Error(error) if error.reason is :closed => return exit_pipe_closed
-      else => complain(exit_refused, "{e}")
-    }
+  ending = Ending.of(
+    (edit numbers) => run_and_widen(edit machine, edit numbers, edit history, options.is_traced())
+  )
+  ending.explain(machine)
+  if ending is not :pipe_closed | :trapped(:out_of_range(..)) and history is some(past) {
+    machine = search.narrowest(machine, past)
   }
 
-  if is_in_range and history is some(past) { machine = search.narrowest(machine, past) }
-  print_to_stderr(warning + report.summary(machine)) catch e {
-    if exit_code == 0 and e.reason is not :closed { return complain(exit_refused, "{e}") }
-  }
+  ending.finish(machine)
+}
 
-  exit_code
+fn refuse(message: Str) -> u8 {
+  report.complain(message)
+  exit_refused
 }
 
 // Only `--lanes auto` keeps a history. With one, a run that traps for range is replayed on twice
@@ -161,17 +147,6 @@ fn run_to_end(edit machine: Machine, edit numbers: Input, edit history: History?
       :out_of_steps => {}
     }
 
-    if is_traced { print_to_stderr(report.trace_line(machine, at, before)) }
+    if is_traced { report.print(report.trace_line(machine, at, before)) }
   }
-}
-
-// Unlike `io.print_error`, this fails if the text can't be written.
-fn print_to_stderr(text: Str) {
-  if Stderr.write("{text}\n") is :failed(reason) {
-    fail io.Error { path: "standard error", reason }
-  }
-}
-
-fn complain(exit_code: u8, message: Str) -> u8 {
-  io.report(exit_code, "rap: {system.unquoted_line(message)}")
 }

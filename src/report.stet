@@ -1,7 +1,19 @@
 // What the machine tells its user about a run, apart from the numbers that the program prints.
 import big
+import io
+import system
+import unix
 import ./cycles { Cycles }
 import ./machine { Machine }
+
+// Writes to standard error. Unlike `io.print_error`, this fails if the text can't be written.
+pub fn print(text: Str) {
+  if Stderr.write("{text}\n") is :failed(reason) {
+    fail io.Error { path: "standard error", reason }
+  }
+}
+
+pub fn complain(message: Str) { Log.line("rap: {system.unquoted_line(message)}") }
 
 pub fn summary(machine: Machine) -> Text {
   bank = machine.bank
