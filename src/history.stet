@@ -3,18 +3,20 @@
 // The lanes affect a run's bounds and cycles, but not its numbers. So the repeat pauses for the
 // same reasons in the same order, unless it traps for range first.
 import big
-import ./machine { Machine, Pause }
+import ./machine { Machine, Pause, batch_steps }
+import ./runner { Transfer }
 import ./trap { Trap }
 
 pub type History { inputs: List<big.Integer?> = [], print_count: Size = 0 }
 
 pub fn History.new() -> History { History {} }
 
-// Call this before the machine is given the number, which may be out of its range.
-pub fn History.add_input(edit self, take number: big.Integer?) { @inputs.push(number) }
-
-// Call this once the number has been written.
-pub fn History.add_print(edit self) { @print_count += 1 }
+pub fn History.add(edit self, transfer: Transfer) {
+  match transfer {
+    :input(number) => @inputs.push(number)
+    :print => @print_count += 1
+  }
+}
 
 // Takes a new machine just past the last number that was read or written, and writes nothing.
 pub fn History.replay(self, edit machine: Machine) fails Trap {
@@ -36,7 +38,7 @@ pub fn History.replay_to_end(self, edit machine: Machine) fails Trap {
 
 fn next_pause(edit machine: Machine) -> Pause fails Trap {
   loop {
-    pause = machine.run(1 << 20)
+    pause = machine.run(batch_steps)
     if pause is not :out_of_steps { return pause }
   }
 }

@@ -2,8 +2,8 @@ import ./helpers { small_machine }
 
 fn history_of(inputs: [Int?], print_count: Size) -> History {
   var history = History()
-  for input in inputs { history.add_input(input.map(n => big.Integer.from_int(n))) }
-  for _ in 0..print_count { history.add_print() }
+  for input in inputs { history.add(:input(input.map(n => big.Integer.from_int(n)))) }
+  for _ in 0..print_count { history.add(:print) }
   history
 }
 
@@ -31,8 +31,9 @@ test "a replay traps where the input ended, or sooner if the range is too small"
 }
 
 test "a replay doesn't count the pauses in a long stretch of work" {
-  var machine =
-    small_machine("xset x1, 600000 / on: xaddi x0, x0, 1 / xjlt x0, x1, on / print r0 / halt")
+  var machine = small_machine(
+    "xset x1, {batch_steps} / on: xaddi x0, x0, 1 / xjlt x0, x1, on / print r0 / halt"
+  )
   history_of([], 1).replay(edit machine)
   expect machine.at == 4
 }

@@ -10,6 +10,10 @@ import ./trap { Trap }
 
 const inversion_cycles = 32
 
+// How many steps to ask of `run` at a time, when only its other pauses matter. Any large number
+// would do.
+pub const batch_steps = 1_000_000
+
 // Why `run` returned.
 pub type Pause = halted | printed(big.Integer) | wants_input | out_of_steps
 

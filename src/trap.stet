@@ -27,6 +27,9 @@ pub Trap is Shown {
   }
 }
 
+// Only this kind of trap can be cured by more lanes.
+pub fn Trap.is_out_of_range(self) -> Bool { self is :out_of_range(..) }
+
 pub spec fn Trap.ideal(self) -> Stop {
   match self {
     :out_of_range(bound, _) => :out_of_range(bound.value())
