@@ -6,6 +6,9 @@ import ./main
 import ./moduli { Moduli }
 import ./program { Program }
 
+// Reads a number, and prints its square twice.
+pub const square = "input r1\nmul r2, r1, r1\nprint r2\nprint r2\n"
+
 // Assembles instructions that are separated by slashes or newlines.
 pub fn program_of(source: Str) -> Program {
   Program.decode(assembler.assemble(source.replace("/", "\n")))

@@ -1,4 +1,4 @@
-import server/scenarios { read_file, run_command, write_file }
+import server/scenarios { CommandResult, read_file, run_command, write_file }
 import ./helpers { refusal, with_program }
 
 test "a bad file is refused" with scenarios {
@@ -10,5 +10,21 @@ test "a bad file is refused" with scenarios {
     write_file("source", "\nprint")
     expect run_command("asm source -o q") == refusal("line 2: print takes 1 operand")
     expect read_file("q") is none
+  })
+}
+
+test "a lone CR ends a line of assembly" with scenarios {
+  with_program("; c\rset r0, 3\rprint r0\r", () => {
+    expect run_command("run p").stdout == "3\n"
+
+    write_file(
+      "source",
+      "; Squares a number.\rinput r1 ; the number\rmul r1, r1, r1\r\n; Shows it.\nprint r1\r",
+    )
+    expect run_command("asm source -o p") == CommandResult {}
+    expect run_command("run p --moduli 7,11,13", input: "12 \t\n").stdout == "144\n"
+
+    write_file("source", "; c\rset r0, 3\r\n\rprnt r0\n")
+    expect run_command("asm source -o q") == refusal("line 4: 'prnt' isn't an instruction")
   })
 }

@@ -6,10 +6,9 @@ import ./input { Input }
 import ./machine { Machine, batch_steps }
 import ./report
 
-pub type Transfer =
-  // It's been read, but not yet given to the machine, which may trap on it.
-  | input(read big.Integer?)
-  | print  // A number has been written.
+// A number that has just been read or written. An input is noted before the machine is given it,
+// since it may be out of range. It's none if the input has ended.
+pub type Transfer = input(read big.Integer?) | print
 
 // Runs the machine on the lanes that it has, and returns the exit code.
 pub fn run(take loaded: Machine, is_traced: Bool) -> u8 {
