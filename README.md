@@ -1,15 +1,43 @@
 # rap, the Remainder Arithmetic Processor
 
-An emulator for a processor that holds each number as its remainders under several coprime moduli, one in each *lane*. Lanes add and multiply without carries, in one cycle. To order, divide or print a number, the machine has to *reconstruct* it, which is slow. Each register carries a bound on its size, and the machine traps rather than let a number wrap around.
+rap computes exact integers, such as the determinants of integer matrices, and shows what they would cost on hardware that was built for modular arithmetic. It's for students and researchers who work with modular methods, and wonder which algorithms would suit such a processor.
 
-## Running it
+The processor is an invented one, which rap emulates. It holds each number as its remainders under several coprime moduli, one in each *lane*. Lanes add and multiply without carries, in one cycle. To order, divide or print a number, the machine has to *reconstruct* it, which is slow. Each register carries a bound on its size, and the machine stops with a *trap* rather than let a number wrap around. So every number that it prints is the true integer. Below, this page says [what's proved](#whats-proved) of that and [what's only tested](#whats-only-tested).
+
+## Finding the determinant of your own matrix
+
+Build rap, and assemble one of the example programs. You only have to do this once.
 
     stet build -o rap
-    ./rap asm examples/bird.rasm -o bird.rap
     ./rap asm examples/bareiss.rasm -o bareiss.rap
-    ./rap asm examples/hadamard.rasm -o hadamard.rap
 
-All three programs find a determinant. Bird's algorithm never divides, and Bareiss's takes fewer steps but divides in each. The third is Bareiss's with [promises](#promises): that its divisions are exact, and that Hadamard's inequality caps each entry.
+Then put your matrix in a file. **Give its size first, and then its rows.** The entries are integers of any length, with spaces or newlines between them. This matrix is 3 by 3:
+
+    cat > my-matrix.txt <<END
+    3
+    2 1 0
+    1 3 1
+    0 1 4
+    END
+
+Run the program on that file. With `--lanes auto`, rap chooses just enough lanes for your numbers.
+
+    $ ./rap run bareiss.rap --lanes auto < my-matrix.txt
+    18
+    lane work       148 cycles  94.9%
+    reconstruction    8 cycles   5.1%  (8 at 1 each)
+    largest bound   44, of 1073741823 on 1 lane
+
+The determinant is 18. The other three lines are the *summary*. It says that the hardware would spend 148 cycles in its lanes and 8 on reconstructing numbers, and that the largest bound was 44, where one lane has room for 1073741823.
+
+If rap warns of [unread input](#unread-input), check that the file begins with the right size, since the answer is probably for a smaller matrix than you meant.
+
+## Comparing algorithms
+
+Three of the examples find a determinant, and they all take the same input. Bird's algorithm never divides, and Bareiss's takes fewer steps but divides in each. The third, hadamard.rasm, is Bareiss's with two [promises](#promises): that its divisions are exact, and that Hadamard's inequality caps each entry. Here they run on a 12 by 12 matrix, with the default of 8 lanes.
+
+    ./rap asm examples/bird.rasm -o bird.rap
+    ./rap asm examples/hadamard.rasm -o hadamard.rap
 
     $ ./rap run bird.rap < examples/matrix.txt
     -4918327734705228791716467329338559064
@@ -37,7 +65,9 @@ These are the cycles for one random 60 by 60 matrix with entries from −999 to 
 | bareiss | 4,787,396 | 220,369,856 | 225,157,252 |
 | hadamard | 1,026,060 | 457,856 | 1,483,916 |
 
-To watch 6! outgrow three small lanes:
+## Options and exit codes
+
+These commands let you watch 6! outgrow three small lanes of your own choosing.
 
     ./rap asm examples/factorial.rasm -o factorial.rap
     echo 6 | ./rap run factorial.rap --moduli 7,8,9 --trace
@@ -122,6 +152,8 @@ In assembly, `name:` is a label, `name = r3` names a register, and `;` begins a 
 
 ## What's proved
 
+Stet's prover has checked the statements in this section for every case, and `stet prove` checks them again.
+
 src/ideal.stet describes an *ideal processor*, with whole numbers and no remainders. For every decoded program, every set of moduli and every input, the machine is proved to start as that processor does, and to keep in step with it. It has the same numbers, bounds, memory and jumps, the same count of each kind of cycle, and the same traps. That covers splitting a number, the lanes' arithmetic and reconstruction, including the shortcut that reads a small number from its first few lanes.
 
 The proofs cover a run on one set of moduli. `--lanes auto` also repeats the run on other lanes, and that repeating is [only tested](#whats-only-tested).
@@ -142,7 +174,7 @@ The proofs cover a run on one set of moduli. `--lanes auto` also repeats the run
 - **Moduli are refused if two share a factor, and accepted if none do.** The check always ends.
 - **Decoding always ends and never panics,** whatever the bytes. A program that it accepts has no register above 15, no jump outside itself and no missing constant.
 
-## Where the proofs stop
+### Where the proofs stop
 
 - They begin at a list of moduli, a decoded program and the integers that the machine is given. They take the claims of Stet's own libraries, such as `big`, as true.
 - They can't show that src/ideal.stet is the processor that this page describes. src/rules.stet proves the rules on charges, promises and traps of it separately, and the tests compare the machine with a separate model.
@@ -151,12 +183,14 @@ The proofs cover a run on one set of moduli. `--lanes auto` also repeats the run
 
 ## What's only tested
 
-- That the bytes decode to the instructions above, that good programs are accepted, and the assembler.
-- Reading the options and the input's numbers, and choosing primes for `--lanes`.
-- That `--lanes auto` repeats a run faithfully: it gives the program the same input again, writes no number twice and skips none, and tells a range trap from any other ending. Both the printed numbers and N depend on that. Random programs are compared with trying each number of lanes in turn.
-- The warning of unread input, and that looking for it never waits. Random inputs are given by files, pipes and terminals.
-- The text of the summary, the trace and the traps, the largest bound that's reported, and the rest of what's said about exit codes.
-- That the examples give the right answers, and that hadamard.rasm keeps its promises.
+The rest is tested on examples and random cases, by `stet test --scripts`, and isn't proved.
+
+- Tests check the assembler, that bytes decode to the instructions above, and that good programs are accepted.
+- They check how the options and the input's numbers are read, and how primes are chosen for `--lanes`.
+- They check that `--lanes auto` repeats a run faithfully: it gives the program the same input again, writes no number twice and skips none, and tells a range trap from any other ending. Both the printed numbers and N depend on that. Random programs are compared with trying each number of lanes in turn.
+- They check the warning of unread input, and that looking for it never waits. Random inputs are given by files, pipes and terminals.
+- They check the text of the summary, the trace and the traps, the largest bound that's reported, and the rest of what's said about exit codes.
+- They check that the example programs give the right answers, and that hadamard.rasm keeps its promises. So it's proved that a program's arithmetic is exact, but only tested that these programs compute a determinant.
 
 Random programs are compared after each instruction with the model in src/model.tests, for what they print, their remainders, their bounds, both kinds of cycle and their traps. They draw on every instruction and register, jump both ways, and run under up to 26 moduli. The examples are compared with Python's integers.
 
@@ -164,4 +198,6 @@ Random programs are compared after each instruction with the model in src/model.
 
 On one core of a cloud Xeon, it runs about 100 million instructions a second on 8 lanes, or about a million prints. A 100 by 100 determinant on 56 lanes takes about half a second by Bareiss's algorithm, and 5 or 6 s by Bird's. Setting up 65,536 lanes takes 8 s. Each `set` in a program and each cell that's been stored to takes about 4 bytes a lane, so many of them on many lanes can exhaust the host's memory.
 
-`--lanes auto` usually takes three or four times as long as `--lanes N`: 0.3 s for 10,000! on 3,822 lanes, and 40 s for a square that needs 64,000. It can take a dozen more runs if `exdiv` divides by a multiple of one of the moduli. It needs up to about three times the memory, and room for every number that's been read.
+`--lanes auto` usually takes three or four times as long as `--lanes N`: 0.3 s for 10,000! on 3,822 lanes, and 40 s for a square that needs 64,000. It can take ten times as long as `--lanes N` when numbers grow late in a run, since each repeat starts from the beginning. It can take a dozen more runs if `exdiv` divides by a multiple of one of the moduli. It needs up to about three times the memory, and room for every number that's been read.
+
+hadamard.rasm is slow on a sparse matrix, whose numbers stay far below the caps that it works out. On the 250 by 250 matrix with 2 on the diagonal and -1 beside it, it took 17 s with `auto`, where bareiss.rasm took 1.5 s.

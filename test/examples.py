@@ -55,6 +55,14 @@ def a_factorial_is_exact_or_traps():
     expect_answer(run_on(FACTORIAL, [1000], "--lanes", "276"), math.factorial(1000))
 
 
+@check
+def the_first_example_in_the_readme_runs_as_shown():
+    readme = (EXAMPLES.parent / "README.md").read_text().replace("\n    ", "\n")
+    matrix = re.search(r"<<END\n(.*?)END\n", readme, re.DOTALL)[1]
+    ran = run_on(BAREISS, [matrix], "--lanes", "auto")
+    assert f"bareiss.rap --lanes auto < my-matrix.txt\n{ran.stdout}{ran.stderr}\n" in readme, ran
+
+
 # A matrix without its size is taken for a smaller one, and only the warning shows that.
 @check
 def a_matrix_without_its_size_brings_a_warning():
