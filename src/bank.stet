@@ -147,6 +147,8 @@ pub fn Bank.allocate(edit self, number: big.Integer) -> Slot {
   start = @blocks.size
   @blocks.grow_by(@moduli.groups.size, [0; group_size])
   @moduli.split(number, edit @blocks[start..])
+
+  // The other slots keep their numbers.
   proof writes_one_slot(@moduli, old @blocks, @blocks, @numbers, slot, number.value())
   @bounds.push(Bound.at_least(number.magnitude))
   @numbers = proof_only(@numbers + [exactly(number.value())])
@@ -172,6 +174,8 @@ pub fn Bank.assign_within(edit self, to: Register, number: big.Integer, bound: B
   @admit(bound)
   start = @start_of(to)
   @moduli.split(number, edit @blocks[start..start + @moduli.groups.size])
+
+  // The other slots keep their numbers.
   proof writes_one_slot(@moduli, old @blocks, @blocks, @numbers, to, number.value())
   @bounds[to] = bound
   @numbers = proof_only(@numbers.with_item_at(to, bounded))

@@ -83,7 +83,11 @@ pub fn Moduli.new(values: [Modulus]) -> Moduli {
   for lane, modulus in values {
     invariant product.value() == product_of(values[..lane])
     invariant limits.size == lane and inverses.size == lane
+
+    // Each lane so far has its inverse.
     invariant every at, inverse in inverses { is_inverse_at(inverse, values, at) }
+
+    // The latest limit is as high as the product allows.
     invariant every bound: Bound {
       lane == 0 or bound.value() <= limits[lane - 1].value() or 2 * bound.value() >= product.value()
     }
